@@ -1,0 +1,94 @@
+// The orders that one node has applied, oldest first. Only this module can add to a ledger, so its
+// claims hold for every node, whatever the radio delivers.
+import ./order { Instruction, Order, OrderId, RoomId, SharedOrder, VectorClock }
+
+pub type Ledger {
+  pub readonly orders: List<SharedOrder> = [],
+  // For each room, where its first, second and later orders are in `orders`.
+  positions: List<List<Size>>,
+}
+  // Every order comes after all those that it depends on.
+  claim every at, order in @orders {
+    every id: OrderId {
+      if order.after.has(id) {
+        any earlier in 0..at { @orders[earlier].id == id }
+      }
+    }
+  }
+
+  // No order is applied twice.
+  claim every at, order in @orders {
+    every earlier in 0..at { @orders[earlier].id != order.id }
+  }
+
+  // `positions` lists every order, and nothing else.
+  claim every room, row in @positions {
+    every index, at in row {
+      at < @orders.size and @orders[at].id.room == room and @orders[at].id.number == index + 1
+    }
+  }
+  claim every at, order in @orders {
+    order.id.room < @positions.size
+      and order.id.number <= @positions[order.id.room].size
+      and @positions[order.id.room][order.id.number - 1] == at
+  }
+
+pub fn Ledger.new(room_count: Size) -> Ledger {
+  claim result.orders.is_empty() and result.room_count() == room_count
+
+  Ledger { positions: List.filled(room_count, List<Size>()) }
+}
+
+pub fn Ledger.room_count(self) -> Size { @positions.size }
+
+// How many of a room's orders have been applied.
+pub fn Ledger.count(self, room: RoomId) -> Size {
+  if room < @positions.size { @positions[room].size } else { 0 }
+}
+
+pub fn Ledger.has(self, id: OrderId) -> Bool {
+  claim result == any order in @orders { order.id == id }
+
+  id.number <= @count(id.room)
+}
+
+pub fn Ledger.has_all(self, clock: VectorClock) -> Bool {
+  every room, count in clock.counts { count <= @count(room) }
+}
+
+pub fn Ledger.clock(self) -> VectorClock {
+  claim every id: OrderId { result.has(id) == @has(id) }
+
+  VectorClock { counts: @positions.map(row => row.size) }
+}
+
+// The delivery rule: an order may be applied if it's new, and all that it depends on has been.
+pub fn Ledger.is_ready(self, order: Order) -> Bool {
+  order.id.room < @room_count() and not @has(order.id) and @has_all(order.after)
+}
+
+pub fn Ledger.append(edit self, order: SharedOrder) {
+  proved require @is_ready(order)
+  claim @orders == old @orders + [order]
+  claim @room_count() == (old self).room_count()
+
+  @positions[order.id.room].push(@orders.size)
+  @orders.push(order)
+}
+
+// Makes the next order of the room that keeps this ledger.
+pub fn Ledger.stamp(self, room: RoomId, instruction: Instruction) -> Order {
+  require room < @room_count()
+
+  // It depends on every order that the room has issued or applied, and on no other.
+  claim every id: OrderId {
+    result.after.has(id) == any order in @orders { order.id == id }
+  }
+
+  claim result.id.room == room
+  claim result.trip == instruction.trip and result.action == instruction.action
+  claim @is_ready(result)
+
+  id = OrderId { room, number: @count(room) + 1 }
+  Order { id, after: @clock(), trip: instruction.trip, action: instruction.action }
+}
