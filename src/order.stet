@@ -33,3 +33,21 @@ pub data Order { id: OrderId, after: VectorClock, trip: Text, action: Action }
 pub type SharedOrder = Frozen<Order>
 
 pub fn Order.depends_on(self, other: Order) -> Bool { @after.has(other.id) }
+
+// When rooms clash, the order that runs less of the trip wins.
+pub table severity(action: Action) -> Int {
+  :lift          => 0
+  :detour(_)     => 1
+  :short_turn(_) => 2
+  :cancel        => 3
+}
+
+// The tie-break. It reads nothing but the two orders, so every node decides alike. Between equally
+// severe orders, the room that's listed first wins.
+pub fn Order.outranks(self, other: Order) -> Bool {
+  ours = severity(@action)
+  theirs = severity(other.action)
+  if ours != theirs { return ours > theirs }
+  if @id.room != other.id.room { return @id.room < other.id.room }
+  @id.number > other.id.number
+}
