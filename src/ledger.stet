@@ -33,6 +33,12 @@ pub type Ledger {
       and @positions[order.id.room][order.id.number - 1] == at
   }
 
+  claim every row in @positions {
+    every later, at in row {
+      every earlier in 0..later { row[earlier] < at }
+    }
+  }
+
 pub fn Ledger.new(room_count: Size) -> Ledger {
   claim result.orders.is_empty() and result.room_count() == room_count
 
@@ -53,7 +59,21 @@ pub fn Ledger.has(self, id: OrderId) -> Bool {
 }
 
 pub fn Ledger.has_all(self, clock: VectorClock) -> Bool {
-  every room, count in clock.counts { count <= @count(room) }
+  claim result == every id: OrderId {
+    if clock.has(id) { @has(id) }
+  }
+
+  claim result == every room, count in clock.counts { count <= @count(room) }
+
+  for room, count in clock.counts {
+    if count > @count(room) {
+      spec missing = OrderId { room, number: count }
+      prove clock.has(missing) and not @has(missing)
+      return false
+    }
+  }
+
+  true
 }
 
 pub fn Ledger.clock(self) -> VectorClock {
@@ -91,4 +111,59 @@ pub fn Ledger.stamp(self, room: RoomId, instruction: Instruction) -> Order {
 
   id = OrderId { room, number: @count(room) + 1 }
   Order { id, after: @clock(), trip: instruction.trip, action: instruction.action }
+}
+
+// The oldest orders here that `clock` lacks, up to `limit` of them.
+pub fn Ledger.unseen_by(self, clock: VectorClock, limit: Size) -> List<SharedOrder> {
+  claim result.size <= limit
+  claim every order in result { @orders.has(order) and not clock.has(order.id) }
+
+  // Only the limit leaves any out.
+  claim if result.size < limit {
+    every order in @orders { clock.has(order.id) or result.has(order) }
+  }
+
+  // Whoever has that clock can apply the first of them at once.
+  claim if result.size > 0 {
+    every id: OrderId {
+      if result[0].after.has(id) { clock.has(id) }
+    }
+  }
+
+  var unseen = List<SharedOrder>()
+  start = @first_unseen_by(clock)
+  for at in start..@orders.size {
+    invariant unseen.size <= limit
+    invariant every order in unseen { @orders.has(order) and not clock.has(order.id) }
+    invariant every order in @orders[..at] { clock.has(order.id) or unseen.has(order) }
+    invariant if at == start {
+      unseen.is_empty()
+    } else {
+      unseen.size > 0 and unseen[0] == @orders[start]
+    }
+
+    if unseen.size == limit { break }
+    if not clock.has(@orders[at].id) { unseen.push(@orders[at]) }
+  }
+
+  unseen
+}
+
+// The position of the oldest order that `clock` lacks, or the end if it has them all. Most polls
+// lack little or nothing, so this saves reading the whole ledger for each.
+fn Ledger.first_unseen_by(self, clock: VectorClock) -> Size {
+  claim result <= @orders.size
+  claim every at in 0..result { clock.has(@orders[at].id) }
+  claim result == @orders.size or not clock.has(@orders[result].id)
+
+  var first: Size = @orders.size
+  for room, row in @positions {
+    invariant first <= @orders.size
+    invariant first == @orders.size or not clock.has(@orders[first].id)
+    invariant every at in 0..first { @orders[at].id.room >= room or clock.has(@orders[at].id) }
+
+    if row.get(clock.count(room)) is some(at) { first = min(first, at) }
+  }
+
+  first
 }

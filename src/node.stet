@@ -1,7 +1,13 @@
 // The rules that each room and bus follows. A node has no clock, disk or radio of its own. Its host
 // tells it what happened, and it answers with a Step that says what to save and what to send.
 import ./board { Board }
-import ./order { Instruction, OrderId, SharedOrder }
+import ./order { Instruction, OrderId, RoomId, SharedOrder, VectorClock }
+
+// How often a host should call `Node.poll`.
+pub const poll_interval = 30s
+
+// A long catch-up is sent in pieces, so that losing one message doesn't lose all of it.
+const orders_per_message = 32
 
 // The rooms come first, so a room's NodeId is also its RoomId. The buses follow.
 pub type NodeId = Size
@@ -10,7 +16,10 @@ pub data Roster { room_count: Size, node_count: Size } where 1 <= room_count <= 
 
 pub fn Roster.is_room(self, node: NodeId) -> Bool { node < @room_count }
 
-pub type Message = orders(List<SharedOrder>)
+pub type Message =
+  | orders(List<SharedOrder>)
+  | poll(VectorClock)                         // "This is what I have. Did I miss anything?"
+  | catch_up(List<SharedOrder>, VectorClock)  // "You missed these, and this is what I have."
 
 pub data Envelope { to: NodeId, message: Message }
 
@@ -23,12 +32,15 @@ pub data Step {
   sends: List<Envelope> = [],
 }
 
+fn Step.send(edit self, to: NodeId, take message: Message) { @sends.push(Envelope { to, message }) }
+
 pub type Node {
   id: NodeId,
   roster: Roster,
   pub readonly board: Board,
   // Orders that came early. These aren't saved, so a crash loses them.
   waiting: Map<OrderId, SharedOrder> = Map(),
+  next_room_to_poll: RoomId,
 }
   claim @board.ledger.room_count() == @roster.room_count
 
@@ -36,7 +48,9 @@ pub type Node {
 pub fn Node.start(id: NodeId, roster: Roster, saved: [SharedOrder]) -> Node {
   claim result.applied() == saved
 
-  var node = Node { id, roster, board: Board(roster.room_count) }
+  // Nodes begin with different rooms, to spread their polls.
+  next_room_to_poll = id % roster.room_count
+  var node = Node { id, roster, board: Board(roster.room_count), next_room_to_poll }
   for at, order in saved {
     invariant node.applied() == saved[..at]
 
@@ -58,28 +72,77 @@ pub fn Node.issue(edit self, instruction: Instruction) -> Step {
 
   order = Frozen.of(@board.ledger.stamp(@id, instruction))
   @apply(order)
-  var sends = List<Envelope>()
+  var step = Step { applied: [order] }
   for to in 0..@roster.node_count {
-    if to != @id { sends.push(Envelope { to, message: :orders([order]) }) }
+    if to != @id { step.send(to, :orders([order])) }
   }
 
-  Step { applied: [order], sends }
+  step
 }
 
-pub fn Node.receive(edit self, message: Message) -> Step {
-  claim @applied() == (old self).applied() + result.applied
+// Asks the next room in turn for what this node has missed. Nothing is acknowledged or resent, and
+// a node can't tell that it has been out of range, so it's this that makes up for every loss.
+pub fn Node.poll(edit self) -> Step {
+  claim @applied() == (old self).applied() and result.applied.is_empty()
 
-  :orders(orders) = message
-  @accept(orders)
+  if @next_room_to_poll == @id { @next_room_to_poll = (@id + 1) % @roster.room_count }
+  to = @next_room_to_poll
+  @next_room_to_poll = (to + 1) % @roster.room_count
+  if to == @id { return Step {} }  // This is the only room.
+  Step { sends: [Envelope { to, message: :poll(@board.ledger.clock()) }] }
+}
+
+// A node only polls in reply to a message that told it something new. If it did so for repeats too,
+// a radio that repeats messages would multiply them without end.
+pub fn Node.receive(edit self, from: NodeId, message: Message) -> Step {
+  claim @applied() == (old self).applied() + result.applied
+  claim if message is :catch_up(orders, _)
+      and orders.size > 0
+      and (old @board).ledger.is_ready(orders[0]) {
+    result.applied.size > 0
+  }
+
+  match message {
+    :orders(orders) => {
+      var step = @accept(orders)
+      if not step.held.is_empty() { step.send(from, :poll(@board.ledger.clock())) }
+      step
+    }
+    :poll(theirs) => Step { sends: @answer_poll(from, theirs) }
+    :catch_up(orders, theirs) => {
+      var step = @accept(orders)
+      if not step.applied.is_empty() and not @board.ledger.has_all(theirs) {
+        step.send(from, :poll(@board.ledger.clock()))
+      }
+
+      // A bus may be the only one that heard an order before its room went down.
+      unseen = @board.ledger.unseen_by(theirs, orders_per_message)
+      if not unseen.is_empty() { step.send(from, :orders(unseen)) }
+      step
+    }
+  }
+}
+
+// Stays silent if both sides have the same orders.
+fn Node.answer_poll(self, from: NodeId, theirs: VectorClock) -> List<Envelope> {
+  unseen = @board.ledger.unseen_by(theirs, orders_per_message)
+  if unseen.is_empty() and @board.ledger.has_all(theirs) { return [] }
+  [Envelope { to: from, message: :catch_up(unseen, @board.ledger.clock()) }]
 }
 
 // Applies the orders that are ready, along with any that were waiting for them, and holds the rest.
 fn Node.accept(edit self, orders: [SharedOrder]) -> Step {
   claim @applied() == (old self).applied() + result.applied
+  claim if orders.size > 0 and (old @board).ledger.is_ready(orders[0]) { result.applied.size > 0 }
 
   var step = Step {}
-  for order in orders {
+  for at, order in orders {
     invariant @applied() == (old self).applied() + step.applied
+    invariant if at == 0 {
+      identical(self, old self)
+    } else if (old @board).ledger.is_ready(orders[0]) {
+      step.applied.size > 0
+    }
 
     if @board.ledger.is_ready(order) {
       step.applied.append(@apply_and_release(order))
@@ -131,4 +194,20 @@ fn Node.apply(edit self, order: SharedOrder) {
 
   @board.apply(order)
   _ = @waiting.swap_remove(order.id)
+}
+
+// Whenever a poll and its answer get through, a node that lacked any of the other's orders applies
+// at least one more. This function is only here to be proved.
+pub fn an_answered_poll_brings_progress(take asker: Node, take asked: Node) -> Bool {
+  require asker.roster == asked.roster
+  claim result
+
+  is_behind = asked.applied().any(order => not asker.board.ledger.has(order.id))
+  if not is_behind { return true }
+  [answer] = asked.receive(asker.id, :poll(asker.board.ledger.clock())).sends else return false
+  prove answer.message is :catch_up(orders, _) and orders.size > 0
+  prove answer.message is :catch_up(orders, _) and not asker.board.ledger.has(orders[0].id)
+  prove answer.message is :catch_up(orders, _) and orders[0].id.room < asker.roster.room_count
+  prove answer.message is :catch_up(orders, _) and asker.board.ledger.is_ready(orders[0])
+  answer.to == asker.id and not asker.receive(asked.id, answer.message).applied.is_empty()
 }

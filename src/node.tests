@@ -19,36 +19,104 @@ test "a room applies its own order, and sends it to everyone else" {
 
 test "a lift that overtakes its detour waits for it, and the detour stays lifted" {
   var node = Node.start(bus, roster, [])
-  early = node.receive(:orders([lift()]))
+  early = node.receive(north, :orders([lift()]))
   expect early.applied == [] and early.held == [lift()]
   expect node.board.in_force("7A") is none
-  expect node.receive(:orders([detour()])).applied == [detour(), lift()]
+  expect node.receive(north, :orders([detour()])).applied == [detour(), lift()]
   expect node.board.in_force("7A") == lift()
 }
 
 test "a chain of orders that arrives backward is released in one step" {
   chain = [detour(), lift(), order_from(north, [1, 1]), order_from(north, [2, 1])]
   var node = Node.start(bus, roster, [])
-  expect node.receive(:orders(chain.reversed())).applied == chain[..]
+  expect node.receive(north, :orders(chain.reversed())).applied == chain[..]
   expect node.waiting.is_empty()
 }
 
 test "a repeat is ignored, whether the order was applied or is waiting" {
   var node = Node.start(bus, roster, [])
-  _ = node.receive(:orders([lift()]))
-  expect node.receive(:orders([lift()])) == Step { ignored: [lift()] }
-  _ = node.receive(:orders([detour()]))
-  expect node.receive(:orders([detour(), lift()])) == Step { ignored: [detour(), lift()] }
+  _ = node.receive(north, :orders([lift()]))
+  expect node.receive(north, :orders([lift()])) == Step { ignored: [lift()] }
+  _ = node.receive(north, :orders([detour()]))
+  expect node.receive(north, :orders([detour(), lift()])) == Step { ignored: [detour(), lift()] }
 }
 
 test "a restarted bus follows what it had saved, and applies none of it again" {
   var node = Node.start(bus, roster, [detour(), lift()])
   expect node.board.in_force("7A") == lift()
-  expect node.receive(:orders([detour()])) == Step { ignored: [detour()] }
+  expect node.receive(north, :orders([detour()])) == Step { ignored: [detour()] }
 }
 
 test "a restarted room goes on numbering its orders where it left off" {
   var room = Node.start(north, roster, [detour(), lift()])
   step = room.issue(Instruction { trip: "7A", action: :cancel })
   expect step.applied == [order_from(north, [1, 1])]
+}
+
+// North's first `count` orders.
+fn backlog(count: Size) -> List<SharedOrder> {
+  List.filled_by(count, n => order_from(north, [n, 0]))
+}
+
+// Passes a poll and all the replies that follow it between two nodes. Returns how many there were.
+fn converse(edit asker: Node, edit asked: Node) -> Int {
+  var to_asked: List<Message> = [:poll(asker.board.ledger.clock())], messages = 0
+  while to_asked.pop() is some(message) {
+    messages += 1
+    for reply in asked.receive(asker.id, message).sends {
+      messages += 1
+      to_asked.append(asker.receive(asked.id, reply.message).sends.map(sent => sent.message))
+    }
+  }
+
+  messages
+}
+
+fn polled_rooms(id: NodeId, room_count: Size) -> List<NodeId> {
+  var node = Node.start(id, Roster { room_count, node_count: 9 }, []), rooms = List<NodeId>()
+  for _ in 0..4 { rooms.append(node.poll().sends.map(envelope => envelope.to)) }
+  rooms
+}
+
+test "a node polls every other room in turn" {
+  expect polled_rooms(4, 3) == [1, 2, 0, 1]
+  expect polled_rooms(1, 3) == [2, 0, 2, 0]
+  expect polled_rooms(1, 1) == [0, 0, 0, 0]
+  expect polled_rooms(0, 1) == []
+}
+
+test "a poll from a bus that's up to date gets no answer" {
+  var room = Node.start(north, roster, [detour()]), node = Node.start(bus, roster, [detour()])
+  expect converse(edit node, edit room) == 1
+}
+
+test "one poll fetches a long backlog, a piece at a time" {
+  var room = Node.start(north, roster, backlog(100)), node = Node.start(bus, roster, backlog(3))
+  expect converse(edit node, edit room) == 8
+  expect node.applied() == backlog(100)[..]
+}
+
+test "a room passes on the orders of other rooms" {
+  var room = Node.start(south, roster, [detour(), lift()]), node = Node.start(bus, roster, [])
+  _ = converse(edit node, edit room)
+  expect node.applied() == [detour(), lift()]
+}
+
+test "a bus hands a room the orders that it lacks" {
+  var room = Node.start(south, roster, []), node = Node.start(bus, roster, [detour()])
+  _ = converse(edit node, edit room)
+  expect room.applied() == [detour()]
+}
+
+test "an early order prompts a poll of its sender" {
+  var node = Node.start(bus, roster, [])
+  poll = Envelope { to: south, message: :poll(VectorClock { counts: [0, 0] }) }
+  expect node.receive(south, :orders([lift()])).sends == [poll]
+}
+
+test "a repeated piece of a catch-up prompts no second poll" {
+  var node = Node.start(bus, roster, [])
+  piece: Message = :catch_up(backlog(32), VectorClock { counts: [100, 0] })
+  expect node.receive(north, piece).sends.size == 1
+  expect node.receive(north, piece).sends == []
 }
