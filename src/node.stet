@@ -1,6 +1,7 @@
 // The rules that each room and bus follows. A node has no clock, disk or radio of its own. Its host
 // tells it what happened, and it answers with a Step that says what to save and what to send.
 import ./board { Board }
+import ./clash { Clash, is_clash }
 import ./order { Instruction, OrderId, RoomId, SharedOrder, VectorClock }
 
 // How often a host should call `Node.poll`.
@@ -38,11 +39,32 @@ pub type Node {
   id: NodeId,
   roster: Roster,
   pub readonly board: Board,
+  // What a room reports to its controllers, oldest first. A restart finds them again.
+  pub readonly clashes: List<Clash> = [],
   // Orders that came early. These aren't saved, so a crash loses them.
   waiting: Map<OrderId, SharedOrder> = Map(),
   next_room_to_poll: RoomId,
 }
   claim @board.ledger.room_count() == @roster.room_count
+
+  // A room reports every clash among the orders that it has.
+  claim if @roster.is_room(@id) {
+    every winner in @board.ledger.orders {
+      every loser in @board.ledger.orders {
+        if is_clash(winner, loser) and not loser.outranks(winner) {
+          @clashes.has(Clash { winner, loser })
+        }
+      }
+    }
+  }
+
+  // Nothing else is reported as one.
+  claim every found in @clashes {
+    is_clash(found.winner, found.loser)
+      and found.winner.outranks(found.loser)
+      and @board.ledger.orders.has(found.winner)
+      and @board.ledger.orders.has(found.loser)
+  }
 
 // Starts or restarts a node. `saved` is all that its host has saved, which is nothing at first.
 pub fn Node.start(id: NodeId, roster: Roster, saved: [SharedOrder]) -> Node {
@@ -192,6 +214,7 @@ fn Node.apply(edit self, order: SharedOrder) {
   proved require @board.ledger.is_ready(order)
   claim @applied() == (old self).applied() + [order]
 
+  if @roster.is_room(@id) { @clashes.append(clash.find(@board.ledger, order)) }
   @board.apply(order)
   _ = @waiting.swap_remove(order.id)
 }

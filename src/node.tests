@@ -120,3 +120,35 @@ test "a repeated piece of a catch-up prompts no second poll" {
   expect node.receive(north, piece).sends.size == 1
   expect node.receive(north, piece).sends == []
 }
+
+// What a third room reports once these orders have reached it.
+fn reported(orders: [SharedOrder]) -> List<Clash> {
+  var room = Node.start(2, Roster { room_count: 3, node_count: 3 }, [])
+  _ = room.receive(north, :orders(copy orders))
+  room.clashes
+}
+
+test "a clash is reported once, whichever order arrives first" {
+  cancel = order_from(south, [0, 0], :cancel)
+  clash = Clash { winner: cancel, loser: detour() }
+  expect reported([detour(), cancel, detour()]) == [clash]
+  expect reported([cancel, detour(), cancel]) == [clash]
+}
+
+test "orders don't clash if they agree, are for different trips, or one room knew of the other's" {
+  expect reported([detour(), order_from(south, [0, 0], :detour("Mill Street"))]) == []
+  expect reported([detour(), order_from(south, [0, 0], trip: "9")]) == []
+  expect reported([detour(), lift()]) == []
+}
+
+test "a clash is reported even if one side was lifted before the other arrived" {
+  own_lift = order_from(north, [1, 0], :lift)
+  cancel = order_from(south, [0, 0], :cancel)
+  expect reported([detour(), own_lift, cancel]).map(clash => clash.loser) == [detour(), own_lift]
+}
+
+test "a room that crashed before it could report a clash does so when it restarts" {
+  cancel = order_from(south, [0, 0], :cancel)
+  room = Node.start(north, roster, [detour(), cancel])
+  expect room.clashes == [Clash { winner: cancel, loser: detour() }]
+}
