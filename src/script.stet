@@ -1,0 +1,165 @@
+// Reads a scenario from a script. README.md describes the format.
+import time
+import ./node { NodeId }
+import ./order { Action, Instruction }
+import ./radio { Conditions, Percent }
+import ./scenario { Change, Event, Scenario }
+
+// As in a timetable, the hours run on past 24. They have up to three digits.
+pub const max_hours = 999
+
+// `line` counts from 1, and is none for a fault of the whole script.
+pub data Mistake { line: Size?, message: Text }
+
+type Invalid { message: Text }
+
+// The settings, which can't be used until they've all been read.
+type Header {
+  rooms: List<Text> = [],
+  buses: List<Text> = [],
+  names: Set<Text> = Set(),
+  conditions: Conditions = Conditions {},
+  seed: Int = 1,
+}
+
+pub fn parse(text: Str) -> Scenario {
+  var header = Header {}, event_lines = List<(Size, List<Str>)>()
+  for index, line in text.lines() {
+    words = line.words().list()
+    if words.is_empty() or words[0].starts_with("#") { continue }
+    if words.any(word => word.chars.any(c => c.is_unsafe_to_print())) {
+      fail Mistake { line: index + 1, message: "the line has a control character" }
+    }
+
+    if words[0][0].is_digit() {
+      event_lines.push((index + 1, words))
+    } else {
+      header.read(words) catch e { fail Mistake { line: index + 1, message: e.message } }
+    }
+  }
+
+  Header { rooms, buses, conditions, seed, .. } = take header
+  if rooms.is_empty() or buses.is_empty() {
+    fail Mistake { line: none, message: "a script needs a `rooms` line and a `buses` line" }
+  }
+
+  var ids = Map<Text, NodeId>(), events = List<Event>()
+  for id, name in rooms + buses { ids[name] = id }
+  for (line, words) in event_lines {
+    events.push(read_event(words, ids, rooms.size) catch e {
+      fail Mistake { line, message: e.message }
+    })
+  }
+
+  events.sort_by(event => event.at)
+  Scenario { rooms, buses, conditions, seed, events }
+}
+
+fn Header.read(edit self, words: [Str]) {
+  match words {
+    ["rooms", _, ..] => @rooms.append(@declare(words[1..]))
+    ["buses", _, ..] => @buses.append(@declare(words[1..]))
+    ["seed", seed] => @seed = seed.to_int() else fail expected("a whole number", seed)
+    ["loss", share] => @conditions = Conditions { ..@conditions, loss: read_percent(share) }
+    ["repeat", share] => @conditions = Conditions { ..@conditions, repeat: read_percent(share) }
+    ["delay", low, "to", high] => {
+      min_delay = read_delay(low)
+      max_delay = read_delay(high)
+      if min_delay > max_delay { fail Invalid { message: "{low} is longer than {high}" } }
+      @conditions = Conditions { ..@conditions, min_delay, max_delay }
+    }
+    else => fail expected(
+      "a time, or one of `rooms NAME...`, `buses NAME...`, `seed N`, `loss N%`, `repeat N%` and "
+        + "`delay 1s to 9s`",
+      words.join(" "),
+    )
+  }
+}
+
+fn Header.declare(edit self, names: [Str]) -> List<Text> {
+  for name in names {
+    if not @names.add(name) { fail Invalid { message: "`{name}` is named twice" } }
+  }
+
+  names.map(name => Text(name))
+}
+
+fn read_event(words: [Str], ids: Map<Text, NodeId>, room_count: Size) -> Event {
+  [clock_time, name, _, ..] =
+    words else fail expected("a time, a room or bus, and what happens to it", words.join(" "))
+
+  at = read_time(clock_time)
+    else fail expected("a time from 00:00 to {max_hours}:59:59", clock_time)
+  node = read_node(name, ids)
+  change = read_change(words[2..], ids)
+  if change is :issue(_) and node >= room_count {
+    fail Invalid { message: "`{name}` is a bus, and only rooms give orders" }
+  }
+
+  if change is :link(to, _) and to == node {
+    fail Invalid { message: "`{name}` has no link to itself" }
+  }
+
+  Event { at, node, change }
+}
+
+fn read_change(words: [Str], ids: Map<Text, NodeId>) -> Change {
+  match words {
+    ["detour", trip, "via", _, ..] => issue(trip, :detour(words[3..].join(" ")))
+    ["short-turn", trip, "at", _, ..] => issue(trip, :short_turn(words[3..].join(" ")))
+    ["cancel", trip] => issue(trip, :cancel)
+    ["lift", trip] => issue(trip, :lift)
+    ["crash"] => :crash
+    ["crash-on-save"] => :crash_on_save
+    ["restart"] => :restart
+    ["out-of-range"] => :out_of_range
+    ["in-range"] => :in_range
+    ["cut", other] => :link(read_node(other, ids), :cut)
+    ["slow", other, "by", delay] => :link(read_node(other, ids), :slow(read_delay(delay)))
+    ["mend", other] => :link(read_node(other, ids), :clear)
+    else => fail expected(
+      "one of `detour TRIP via ROAD`, `short-turn TRIP at STOP`, `cancel TRIP`, `lift TRIP`, "
+        + "`crash`, `crash-on-save`, `restart`, `out-of-range`, `in-range`, `cut NAME`, "
+        + "`slow NAME by 5m` and `mend NAME`",
+      words.join(" "),
+    )
+  }
+}
+
+fn issue(trip: Str, take action: Action) -> Change { :issue(Instruction { trip, action }) }
+
+fn read_node(name: Str, ids: Map<Text, NodeId>) -> NodeId {
+  ids.get(name) else fail Invalid { message: "there's no room or bus named `{name}`" }
+}
+
+// Reads HH:MM or HH:MM:SS.
+fn read_time(word: Str) -> Duration? {
+  parts = word.split(':').list()
+  if not (2 <= parts.size <= 3) { return none }
+  hours = try parts[0].parse_digits(10)
+  if hours > max_hours { return none }
+  seconds = if parts.size == 3 { try read_sixtieths(parts[2]) } else { 0 }
+  Int(hours) * 1h + (try read_sixtieths(parts[1])) * 1m + seconds * 1s
+}
+
+fn read_sixtieths(digits: Str) -> Int? {
+  number = try digits.parse_digits(10)
+  if digits.size == 2 and number < 60 { Int(number) } else { none }
+}
+
+fn read_delay(word: Str) -> Duration {
+  invalid = expected("a delay such as 200ms, 30s or 1h30m, up to {max_hours}h", word)
+  delay = time.parse_duration(word) else fail invalid
+  if not (0s <= delay <= max_hours * 1h) { fail invalid }
+  delay
+}
+
+fn read_percent(word: Str) -> Percent {
+  invalid = expected("a share from 0% to 100%", word)
+  number = word.strip_suffix("%")?.to_int() else fail invalid
+  Percent.of(number) else fail invalid
+}
+
+fn expected(wanted: Str, found: Str) -> Invalid {
+  Invalid { message: "expected {wanted}, but found `{found}`" }
+}

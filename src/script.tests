@@ -1,0 +1,90 @@
+const cluster = "rooms north south\nbuses 12 14\n"
+
+fn event(line: Str) -> Event { parse(cluster + line).events[0] }
+
+// What's wrong with a line that follows the two of `cluster`.
+fn complaint(line: Str) -> Text {
+  _ = parse(cluster + line) catch e {
+    expect e.line == 3
+    return e.message
+  }
+
+  "nothing"
+}
+
+test "settings have defaults, and may come anywhere" {
+  expect parse(cluster) == Scenario { rooms: ["north", "south"], buses: ["12", "14"] }
+  scenario = parse("""
+    # A comment, and then a blank line.
+
+    buses 12
+    8:00 14 crash
+    rooms north
+    buses 14
+    seed -7
+    loss 100%
+    repeat 0%
+    delay 50ms to 1m30s
+    """)
+  expect scenario == Scenario {
+    rooms: ["north"],
+    buses: ["12", "14"],
+    conditions: Conditions { loss: 100, repeat: 0, min_delay: 50ms, max_delay: 90s },
+    seed: -7,
+    events: [Event { at: 8h, node: 2, change: :crash }],
+  }
+}
+
+test "each kind of event" {
+  expect event("08:00 south detour 7A via Gate  #2").change == issue("7A", :detour("Gate #2"))
+  expect event("08:00 south short-turn 7A at Töölö").change == issue("7A", :short_turn("Töölö"))
+  expect event("08:00 south cancel 7A").change == issue("7A", :cancel)
+  expect event("08:00 south lift 7A").change == issue("7A", :lift)
+  expect event("08:00 12 crash-on-save").change == :crash_on_save
+  expect event("08:00 12 restart").change == :restart
+  expect event("08:00 12 out-of-range").change == :out_of_range
+  expect event("08:00 12 in-range").change == :in_range
+  expect event("08:00 12 cut south").change == :link(1, :cut)
+  expect event("08:00 12 slow 14 by 40m").change == :link(3, :slow(40m))
+  expect event("08:00 12 mend north").change == :link(0, :clear)
+}
+
+test "events are sorted by time, and those at one time stay as written" {
+  events = parse(cluster + "25:00 12 restart\n9:00 14 crash\n9:00 12 crash").events
+  expect events.map(each_event => each_event.node) == [3, 2, 2]
+  expect events[2].at == 25h
+}
+
+test read_time {
+  "00:00"                      => 0s
+  "7:05:09"                    => 25509s
+  "999:59:59"                  => 3599999s
+  "1000:00"                    => none
+  "7:60"                       => none
+  "7:5"                        => none
+  "7"                          => none
+  "7:00:00:0"                  => none
+  "99999999999999999999999:00" => none
+}
+
+test "a mistake is reported with its line" {
+  expect complaint("buses north") == "`north` is named twice"
+  expect complaint("seed x") == "expected a whole number, but found `x`"
+  expect complaint("loss 101%") == "expected a share from 0% to 100%, but found `101%`"
+  expect complaint("repeat 5") == "expected a share from 0% to 100%, but found `5`"
+  expect complaint("delay 9s to 1s") == "9s is longer than 1s"
+  expect complaint("delay -1s to 1s").starts_with("expected a delay")
+  expect complaint("08:00 12 slow north by 1000h").starts_with("expected a delay")
+  expect complaint("trams 1").starts_with("expected a time, or one of `rooms NAME...`")
+  expect complaint("08:00 12").starts_with("expected a time, a room or bus")
+  expect complaint("8am 12 crash") == "expected a time from 00:00 to 999:59:59, but found `8am`"
+  expect complaint("08:00 east crash") == "there's no room or bus named `east`"
+  expect complaint("08:00 12 cancel 7A") == "`12` is a bus, and only rooms give orders"
+  expect complaint("08:00 12 cut 12") == "`12` has no link to itself"
+  expect complaint("08:00 north detour 7A via").starts_with("expected one of `detour TRIP via")
+  expect complaint("08:00 north cancel \u{1b}[2J") == "the line has a control character"
+}
+
+test "a script needs rooms and buses" {
+  expect parse(each("", "rooms north", "buses 12")) fails Mistake { line: none, .. }
+}
