@@ -82,6 +82,10 @@ fn Radio.happens(edit self, chance: Percent) -> Bool { @rng.below(100) < chance 
 // When the next packet is due, or none if nothing is in flight.
 pub fn Radio.next_due(self) -> Duration? { @in_flight.peek()?.due }
 
+pub fn Radio.is_carrying_orders(self) -> Bool {
+  @in_flight.unordered().any(flight => flight.packet.message is not :poll(_))
+}
+
 // Takes the packet that's due next. It's lost if its receiver has gone out of range since it was
 // sent, or its link has been cut.
 pub fn Radio.land(edit self) -> Packet? {

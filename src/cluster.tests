@@ -1,0 +1,150 @@
+import ./order { Action }
+import ./script
+
+const north = 0
+const south = 1
+const bus12 = 2
+const bus14 = 3
+
+// Plays these events on two rooms and two buses, and checks that they catch up.
+fn played(events: Str, seed: Int) -> Cluster {
+  cluster = play(script.parse("rooms north south\nbuses bus12 bus14\nseed {seed}\n{events}"))
+  expect cluster.is_caught_up()
+  cluster
+}
+
+// The orders that took effect at a node, as (room, number).
+fn Cluster.history(self, node: NodeId) -> List<(Int, Int)> {
+  @timeline.filter_map(entry => match entry.what {
+    :issued(order) | :applied(order) if entry.node == node => (order.id.room, order.id.number)
+    else => none
+  })
+}
+
+fn Cluster.follows(self, id: NodeId) -> Action? { @machines[id].node?.board.in_force("7A")?.action }
+
+fn Cluster.reports(self, room: NodeId) -> Int {
+  @timeline.count(entry => entry.node == room and entry.what is :reported(_))
+}
+
+test "a lifted detour doesn't come back when its message arrives late" (seed: Int) {
+  loss = each(0, 10)
+  cluster = played(
+    """
+      loss {loss}%
+      08:00 north slow bus12 by 40m
+      08:00 bus12 cut south
+      08:00 north detour 7A via Mill Street
+      08:20 bus12 mend south
+      08:20 south lift 7A
+      """,
+    seed,
+  )
+  expect cluster.history(bus12) == [(north, 1), (south, 1)]
+  expect cluster.follows(bus12) == :lift
+
+  // A lossy radio may drop the late message altogether.
+  is_ignored = cluster.timeline.any(entry => entry.at > 8h + 40m and entry.what is :ignored(_))
+  expect is_ignored or loss > 0
+}
+
+test "a bus that was out of range for hours catches up within minutes" (seed: Int) {
+  var events = "06:00 bus12 out-of-range\n13:00 bus12 in-range\n"
+  for n in 0..100 {
+    events.add("{7 + n / 20}:{(n % 20).zero_pad(2)} north cancel trip{n}\n")
+  }
+
+  cluster = played(events, seed)
+  expect cluster.history(bus12) == List.filled_by(100, n => (north, n + 1))
+  expect 13h < cluster.last_progress < 13h + 20m
+}
+
+test "a restarted bus fetches what it missed, and applies nothing twice" (seed: Int) {
+  cluster = played(
+    """
+      08:00 north detour 7A via Mill Street
+      08:30 bus12 crash
+      09:00 south lift 7A
+      10:00 bus12 restart
+      """,
+    seed,
+  )
+  expect cluster.history(bus12) == [(north, 1), (south, 1)]
+}
+
+test "a bus that crashes partway through saving a catch-up gets the rest later" (seed: Int) {
+  cluster = played(
+    """
+      08:00 bus12 out-of-range
+      08:01 north cancel 7A
+      08:02 north lift 7A
+      08:03 north cancel 7A
+      09:00 bus12 crash-on-save
+      09:00 bus12 in-range
+      10:00 bus12 restart
+      """,
+    seed,
+  )
+  expect cluster.timeline.any(entry => entry.what is :crashed_on_save(_))
+  expect cluster.history(bus12) == [(north, 1), (north, 2), (north, 3)]
+}
+
+test "an order whose room crashed while saving it reaches everyone or no one" (seed: Int) {
+  cluster = played("08:00 north crash-on-save\n08:00 north cancel 7A\n09:00 north restart", seed)
+  was_saved = cluster.timeline.any(entry => entry.what is :crashed_on_save(0))
+  for id in 0..4 {
+    expect cluster.history(id).size == if was_saved { 1 } else { 0 }
+  }
+}
+
+test "an order that only one bus heard reaches everyone, though its room never returns" (
+  seed: Int,
+) {
+  cluster = played(
+    """
+      08:00 north cut south
+      08:00 north cut bus14
+      08:00 bus12 cut south
+      08:00 north cancel 7A
+      09:00 north crash
+      09:00 bus12 mend south
+      """,
+    seed,
+  )
+  expect cluster.follows(bus14) == :cancel
+}
+
+test "after a clash every bus follows one order, and each room reports it once" (seed: Int) {
+  cluster = played(
+    """
+      08:00 north detour 7A via Mill Street
+      08:00 south short-turn 7A at Town Hall
+      09:00 south restart
+      """,
+    seed,
+  )
+  for id in 0..4 { expect cluster.follows(id) == :short_turn("Town Hall") }
+  expect cluster.reports(north) == 1 and cluster.reports(south) == 1
+}
+
+test "a room that's down gives no orders" {
+  cluster = played("08:00 north crash\n08:01 north cancel 7A\n08:02 north restart", 1)
+  expect cluster.timeline[1].what is :refused(_)
+  expect cluster.history(north) == []
+}
+
+test "a radio that repeats every message doesn't flood itself" {
+  var events = "repeat 100%\nloss 0%\n08:00 bus12 out-of-range\n08:05 bus12 in-range\n"
+  for n in 0..500 { events.add("08:00 north cancel trip{n}\n") }
+  expect played(events, 1).radio.traffic.sent < 20_000
+}
+
+test "a run waits for messages that take days" {
+  cluster = played("delay 30h to 40h\nloss 50%\n08:00 north cancel 7A", 1)
+  expect cluster.follows(bus12) == :cancel
+}
+
+test "a run gives up on a radio that loses everything" {
+  cluster = play(script.parse("rooms north\nbuses bus12\nloss 100%\n08:00 north cancel 7A"))
+  expect not cluster.is_caught_up()
+}
