@@ -1,0 +1,205 @@
+// Compares whole runs with a slow model that's written from the spec's words. The model keeps, for
+// each order, the set of all that its room had issued or applied, and has no vector clocks.
+import ./cluster { Cluster }
+import ./node { NodeId }
+import ./order { Action, Instruction, OrderId }
+import ./radio { Conditions }
+import ./scenario { Change, Event, Scenario }
+
+data Given { room: NodeId, trip: Text, action: Action, depends_on: Set<OrderId> }
+
+type Model {
+  given: Map<OrderId, Given> = Map(),
+  applied: List<Set<OrderId>>,              // for each node
+  reported: List<Set<(OrderId, OrderId)>>,  // for each node, as (winner, loser)
+}
+
+// Replays a timeline, and checks each order as it's applied.
+fn Model.of(cluster: Cluster) -> Model {
+  nodes = cluster.machines.size
+  var model = Model { applied: List.filled(nodes, Set()), reported: List.filled(nodes, Set()) }
+  for entry in cluster.timeline {
+    edit applied = model.applied[entry.node]
+    match entry.what {
+      :issued(order) => {
+        expect not model.given.has(order.id)
+        model.given[order.id] = Given {
+          room: entry.node,
+          trip: order.trip,
+          action: order.action,
+          depends_on: applied,
+        }
+
+        applied.add(order.id)
+      }
+      :applied(order) => {
+        given = model.given[order.id]
+        expect order.trip == given.trip and order.action == given.action
+        expect applied.has_all(given.depends_on)
+        expect not applied.has(order.id)
+        applied.add(order.id)
+      }
+      :reported(clash) => {
+        pair = (clash.winner.id, clash.loser.id)
+        expect not model.reported[entry.node].has(pair)
+        model.reported[entry.node].add(pair)
+      }
+      else => {}
+    }
+  }
+
+  model
+}
+
+// The lowest wins a tie-break.
+fn Given.rank(self) -> (Int, Int) {
+  match @action {
+    :cancel => (1, @room)
+    :short_turn(_) => (2, @room)
+    :detour(_) => (3, @room)
+    :lift => (4, @room)
+  }
+}
+
+fn Model.follows(self, node: NodeId, trip: Str) -> OrderId? {
+  ids = @applied[node].filter(id => @given[id].trip == trip)
+  latest = ids.keys().filter(id => not ids.any(other => @given[other].depends_on.has(id)))
+  latest.min_by(id => @given[id].rank())
+}
+
+fn Model.clashes(self, node: NodeId) -> Set<(OrderId, OrderId)> {
+  var pairs = Set<(OrderId, OrderId)>()
+  for winner in @applied[node] {
+    for loser in @applied[node] {
+      (a, b) = (@given[winner], @given[loser])
+      unaware = not a.depends_on.has(loser) and not b.depends_on.has(winner)
+      if unaware and a.trip == b.trip and a.action != b.action and a.rank() < b.rank() {
+        pairs.add((winner, loser))
+      }
+    }
+  }
+
+  pairs
+}
+
+// Checks every rule that holds even if some nodes are left down or cut off.
+fn expect_safe(scenario: Scenario, cluster: Cluster, model: Model) {
+  trips = Set.of(model.given.values().map(given => given.trip))
+  for id, machine in cluster.machines {
+    node = machine.node else continue
+    expect node.applied() == machine.disk[..]
+    for trip in trips {
+      expect node.board.in_force(trip)?.id == model.follows(id, trip)
+    }
+
+    expect model.reported[id] == if id < scenario.rooms.size { model.clashes(id) } else { Set() }
+  }
+}
+
+// Plays a scenario that ends with every node running and in reach, and checks every rule.
+pub fn expect_rules_hold(scenario: Scenario) {
+  cluster = cluster.play(scenario)
+  model = Model.of(cluster)
+  expect_safe(scenario, cluster, model)
+  expect cluster.is_caught_up()
+  for applied in model.applied { expect applied == Set.of(model.given.keys()) }
+}
+
+// With so few of each thing, generated events often meet.
+type Room = Int where 0 <= it < 3
+type AnyNode = Int where 0 <= it < 5
+type Trip = first | second
+type Kind = quay | abbey | town_hall | cancel | lift
+type Pause = no_time | seconds | minutes | hours
+
+type Move =
+  | order(Room, Trip, Kind)
+  | everyone_orders(Kind, Kind, Kind)
+  | crash(AnyNode)
+  | crash_on_save(AnyNode)
+  | restart(AnyNode)
+  | out_of_range(AnyNode)
+  | in_range(AnyNode)
+  | cut(Room, AnyNode)
+  | slow(Room, AnyNode)
+  | mend(Room, AnyNode)
+
+type Moves = List<(Pause, Move)> where it.size <= 40
+type Weather = fair | foul
+
+table length(pause: Pause) -> Duration {
+  :no_time => 0s
+  :seconds => 5s
+  :minutes => 3m
+  :hours   => 2h
+}
+
+fn issue(trip: Trip, kind: Kind) -> Change {
+  action: Action = match kind {
+    :quay | :abbey => :detour(kind.name)
+    :town_hall => :short_turn(kind.name)
+    :cancel => :cancel
+    :lift => :lift
+  }
+
+  :issue(Instruction { trip: trip.name, action })
+}
+
+fn changes(move: Move) -> List<(NodeId, Change)> {
+  match move {
+    :order(room, trip, kind) => [(room, issue(trip, kind))]
+    :everyone_orders(a, b, c) => [
+      (0, issue(:first, a)),
+      (1, issue(:first, b)),
+      (2, issue(:first, c)),
+    ]
+    :crash(node) => [(node, :crash)]
+    :crash_on_save(node) => [(node, :crash_on_save)]
+    :restart(node) => [(node, :restart)]
+    :out_of_range(node) => [(node, :out_of_range)]
+    :in_range(node) => [(node, :in_range)]
+    :cut(room, node) => [(room, :link(node, :cut))]
+    :slow(room, node) => [(room, :link(node, :slow(20m)))]
+    :mend(room, node) => [(room, :link(node, :clear))]
+  }
+}
+
+fn scenario_of(moves: Moves, weather: Weather, seed: Int) -> Scenario {
+  var events = List<Event>(), at = 0s
+  for (pause, move) in moves {
+    at += length(pause)
+    for (node, change) in changes(move) { events.push(Event { at, node, change }) }
+  }
+
+  conditions = match weather {
+    :fair => Conditions {}
+    :foul => Conditions { loss: 60, repeat: 50, max_delay: 5m }
+  }
+
+  Scenario { rooms: ["a", "b", "c"], buses: ["d", "e"], conditions, seed, events }
+}
+
+test "whatever goes wrong, each node does as the model says" (
+  moves: Moves,
+  weather: Weather,
+  seed: Int,
+) {
+  scenario = scenario_of(moves, weather, seed)
+  cluster = cluster.play(scenario)
+  expect_safe(scenario, cluster, Model.of(cluster))
+  expect cluster.is_caught_up()
+}
+
+test "once all is mended, every node has every order" (moves: Moves, weather: Weather, seed: Int) {
+  var scenario = scenario_of(moves, weather, seed)
+  at = scenario.events.last()?.at else 0s
+  for node in 0..5 {
+    scenario.events.push(Event { at, node, change: :restart })
+    scenario.events.push(Event { at, node, change: :in_range })
+    for room in 0..3 {
+      scenario.events.push(Event { at, node, change: :link(room, :clear) })
+    }
+  }
+
+  expect_rules_hold(scenario)
+}
