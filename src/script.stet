@@ -1,4 +1,4 @@
-// Reads a scenario from a script. README.md describes the format.
+// Reads and writes the scripts that describe scenarios. README.md describes the format.
 import time
 import ./node { NodeId }
 import ./order { Action, Instruction }
@@ -162,4 +162,32 @@ fn read_percent(word: Str) -> Percent {
 
 fn expected(wanted: Str, found: Str) -> Invalid {
   Invalid { message: "expected {wanted}, but found `{found}`" }
+}
+
+pub fn time_text(at: Duration) -> Text {
+  seconds = at.seconds()
+  "{(seconds / 3600).zero_pad(2)}:{(seconds / 60 % 60).zero_pad(2)}:{(seconds % 60).zero_pad(2)}"
+}
+
+pub fn instruction_text(trip: Str, action: Action) -> Text {
+  match action {
+    :detour(road) => "detour {trip} via {road}"
+    :short_turn(stop) => "short-turn {trip} at {stop}"
+    :cancel => "cancel {trip}"
+    :lift => "lift {trip}"
+  }
+}
+
+pub fn change_text(scenario: Scenario, change: Change) -> Text {
+  match change {
+    :issue(instruction) => instruction_text(instruction.trip, instruction.action)
+    :crash => "crash"
+    :crash_on_save => "crash-on-save"
+    :restart => "restart"
+    :out_of_range => "out-of-range"
+    :in_range => "in-range"
+    :link(to, :cut) => "cut {scenario.name(to)}"
+    :link(to, :slow(delay)) => "slow {scenario.name(to)} by {time.format_duration(delay)}"
+    :link(to, :clear) => "mend {scenario.name(to)}"
+  }
 }

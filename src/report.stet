@@ -1,0 +1,155 @@
+// Puts a finished run into words.
+import unicode
+import ./audit { Breach }
+import ./clash { Clash }
+import ./cluster { Cluster }
+import ./node { NodeId }
+import ./order { Order, OrderId, SharedOrder }
+import ./scenario { Scenario }
+import ./script { change_text, instruction_text, time_text }
+import ./timeline { Entry }
+
+pub type Report {
+  scenario: read Scenario,
+  cluster: read Cluster,
+  orders: List<SharedOrder>,  // all that were issued
+  breaches: List<Breach>,
+}
+
+pub fn Report.new(scenario: Scenario, cluster: Cluster) -> Report {
+  orders =
+    cluster.timeline.filter_map(entry => if entry.what is :issued(order) { order } else { none })
+  breaches = audit.find_breaches(cluster.machines.map(machine => machine.disk[..]))
+  Report { scenario, cluster, orders, breaches }
+}
+
+pub fn Report.passed(self) -> Bool { @breaches.is_empty() and @cluster.is_caught_up() }
+
+pub fn Report.timeline_line(self, entry: Entry) -> Text {
+  what = match entry.what {
+    :issued(order) => "issues {@order_text(order)}"
+    :applied(order) => "applies {@order_text(order)}"
+    :held(order) => "holds {@id_text(order.id)}, which came early"
+    :ignored(order) => "ignores {@id_text(order.id)}, which it already has"
+    :reported(clash) => "reports a clash: {@clash_text(clash)}"
+    :changed(change) => "* {change_text(@scenario, change)}"
+    :refused(change) => "is down, so this is skipped: {change_text(@scenario, change)}"
+    :crashed_on_save(unsaved) =>
+      "crashes while saving, and loses {unsaved.with_noun("order", "orders")}"
+  }
+
+  "{time_text(entry.at)} {@scenario.name(entry.node)} {what}\n"
+}
+
+pub fn Report.summary(self) -> Text {
+  sections = [@trips(), @clashes(), @laggards(), @totals() + @verdict()]
+  sections.filter(section => not section.is_empty()).join("\n")
+}
+
+// What the running buses follow. A trip only has several rows if some of them are behind.
+fn Report.trips(self) -> Text {
+  if @orders.is_empty() { return "" }
+  var rows: List<List<Text>> = [["Trip", "Buses", "Following"]]
+  for trip in Set.of(@orders.map(order => order.trip)).keys().sorted() {
+    var followers = Map<SharedOrder?, Int>()
+    for machine in @cluster.machines[@scenario.rooms.size..] {
+      if machine.node is some(bus) { followers.increment(bus.board.in_force(trip)) }
+    }
+
+    for choice, count in followers {
+      following = if choice is some(order) { @order_text(order) } else { "no order yet" }
+      rows.push([trip, "{count} of {@scenario.buses.size}", following])
+    }
+  }
+
+  unicode.format_table(rows, [])
+}
+
+// Each clash once, with when it was first reported.
+fn Report.clashes(self) -> Text {
+  var rows = Map<(OrderId, OrderId), List<Text>>()
+  for entry in @cluster.timeline {
+    :reported(clash) = entry.what else continue
+    room = @scenario.name(entry.node)
+    pair = (clash.winner.id, clash.loser.id)
+    if edit rows.get(pair) is some(row) {
+      row[1].add(", {room}")
+    } else {
+      rows[pair] = [time_text(entry.at), room, @clash_text(clash)]
+    }
+  }
+
+  if rows.is_empty() { return "" }
+  heading: List<Text> = ["Clash at", "Reported by", "Orders"]
+  unicode.format_table([heading] + rows.values(), [])
+}
+
+// The nodes that are down, or lack some orders.
+fn Report.laggards(self) -> Text {
+  var text = ""
+  for id, machine in @cluster.machines {
+    if machine.node is not none and machine.disk.size == @orders.size { continue }
+    total = @orders.size.with_noun("order", "orders")
+    text.add(
+      "{@scenario.name(id)} is {@condition(id)}, and has {machine.disk.size.with_commas()} of {total}.\n"
+    )
+  }
+
+  text
+}
+
+fn Report.condition(self, id: NodeId) -> Str {
+  if @cluster.machines[id].node is none { return "down" }
+  if @cluster.radio.is_in_range(id) { "running" } else { "out of range" }
+}
+
+fn Report.totals(self) -> Text {
+  traffic = @cluster.radio.traffic
+  timeline = @cluster.timeline
+  refused = timeline.count(entry => entry.what is :refused(change) and change is :issue(_))
+  held = timeline.count(entry => entry.what is :held(_))
+  ignored = timeline.count(entry => entry.what is :ignored(_))
+  refusals = if refused > 0 { ", {refused.with_commas()} skipped as the room was down" } else { "" }
+  """
+    Orders: {@orders.size.with_commas()} issued{refusals}.
+    Radio: {traffic.sent.with_commas()} sent, {traffic.repeated.with_commas()} repeated, {traffic.lost.with_commas()} lost.
+    Arrivals: {held.with_commas()} held as early, {ignored.with_commas()} ignored as repeats.
+
+    """
+}
+
+fn Report.verdict(self) -> Text {
+  var text = ""
+  for breach in @breaches { text.add("FAILED: {@breach_text(breach)}.\n") }
+  if @breaches.is_empty() { text.add("OK: no order was applied early or twice.\n") }
+
+  if not @cluster.is_caught_up() {
+    text.add("FAILED: some nodes were still behind after a day with no progress.\n")
+  } else if not @orders.is_empty() {
+    everyone = @cluster.machines.all(machine => machine.disk.size == @orders.size)
+    reach = if everyone { "every order" } else { "all the orders within its reach" }
+    text.add("OK: every node had {reach} by {time_text(@cluster.last_progress)}.\n")
+  }
+
+  text
+}
+
+fn Report.breach_text(self, breach: Breach) -> Text {
+  match breach {
+    :too_early(node, order, missing) =>
+      "{@scenario.name(node)} applied {@id_text(order)} before {@id_text(missing)}"
+    :twice(node, order) => "{@scenario.name(node)} applied {@id_text(order)} twice"
+    :never_issued(node, order) =>
+      "{@scenario.name(node)} applied {@id_text(order)}, which its room has no record of"
+  }
+}
+
+fn Report.clash_text(self, clash: Clash) -> Text {
+  "{@order_text(clash.winner)} beats {@order_text(clash.loser)}"
+}
+
+fn Report.order_text(self, order: Order) -> Text {
+  "{@id_text(order.id)} ({instruction_text(order.trip, order.action)})"
+}
+
+fn Report.id_text(self, id: OrderId) -> Text { "{@scenario.rooms[id.room]}#{id.number}" }
