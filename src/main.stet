@@ -3,6 +3,7 @@ import cli
 import io
 import system
 import ./cluster
+import ./generate { City }
 import ./report { Report }
 import ./scenario { Scenario }
 import ./script
@@ -10,6 +11,7 @@ import ./script
 // Simulates control rooms that send dispatch orders to buses over a bad radio.
 type Command =
   | run(script: cli.FileOrDash, RunOptions)  // play a script, or standard input for -
+  | generate(City)                           // print the script of a random day
 
 data RunOptions {
   timeline: Bool,  // print all that happens to each node
@@ -59,6 +61,12 @@ fn run(file: cli.FileOrDash, options: RunOptions) -> Exit {
   if report.passed() { :passed } else { :rule_broken }
 }
 
+fn print_random_day(city: City) -> Exit {
+  text = script.write(generate.scenario(city))
+  io.with_stdout(print => print(text)) catch e { fail output_lost(e) }
+  :passed
+}
+
 fn output_lost(cause: io.Error) -> Failure {
   Failure { exit: :output_lost, message: "the output is incomplete: {cause}" }
 }
@@ -67,6 +75,7 @@ fn main() -> u8 {
   command = cli.read<Command>("dispatch") catch e { return cli.report(e) }
   exit = match command {
     :run(file, options) => run(file, options)
+    :generate(city) => print_random_day(city)
   } catch failure {
     return io.report(failure.exit.code, "dispatch: {system.unquoted_line(failure.message)}")
   }

@@ -122,3 +122,14 @@ test "bad input exits with 2, and says why" with scenarios {
     expect run_command("").exit_code == 2
   })
 }
+
+test "a generated script can be run" with scenarios {
+  with_tool(() => {
+    day = run_command("generate --rooms 2 --buses 3 --orders 10 --hours 2").stdout
+    expect day.starts_with("rooms room1 room2\nbuses bus1 bus2 bus3\n")
+    result = run_command("run -", input: day)
+    expect result.exit_code == 0
+    expect result.stdout.contains("OK: every node had every order by")
+    expect run_command("generate --rooms 0").exit_code == 2
+  })
+}

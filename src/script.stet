@@ -191,3 +191,27 @@ pub fn change_text(scenario: Scenario, change: Change) -> Text {
     :link(to, :clear) => "mend {scenario.name(to)}"
   }
 }
+
+// Writes a script that `parse` reads back, if the scenario's names are words and its times are
+// whole seconds.
+pub fn write(scenario: Scenario) -> Text {
+  conditions = scenario.conditions
+  min_delay = time.format_duration(conditions.min_delay)
+  max_delay = time.format_duration(conditions.max_delay)
+  var text = """
+    rooms {scenario.rooms.join(" ")}
+    buses {scenario.buses.join(" ")}
+    seed {scenario.seed}
+    loss {conditions.loss}%
+    repeat {conditions.repeat}%
+    delay {min_delay} to {max_delay}
+
+
+    """
+  for event in scenario.events {
+    change = change_text(scenario, event.change)
+    text.add("{time_text(event.at)} {scenario.name(event.node)} {change}\n")
+  }
+
+  text
+}
