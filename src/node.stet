@@ -2,7 +2,7 @@
 // tells it what happened, and it answers with a Step that says what to save and what to send.
 import ./board { Board }
 import ./clash { Clash, is_clash }
-import ./order { Instruction, OrderId, RoomId, SharedOrder, VectorClock }
+import ./order { Instruction, Order, OrderId, RoomId, SharedOrder, VectorClock }
 
 // How often a host should call `Node.poll`.
 pub const poll_interval = 30s
@@ -69,6 +69,7 @@ pub type Node {
 // Starts or restarts a node. `saved` is all that its host has saved, which is nothing at first.
 pub fn Node.start(id: NodeId, roster: Roster, saved: [SharedOrder]) -> Node {
   claim result.applied() == saved
+  claim result.id == id and result.roster == roster
 
   // Nodes begin with different rooms, to spread their polls.
   next_room_to_poll = id % roster.room_count
@@ -90,7 +91,13 @@ pub fn Node.issue(edit self, instruction: Instruction) -> Step {
   require @roster.is_room(@id)
   claim @applied() == (old self).applied() + result.applied
   claim result.applied.size == 1
-  claim every earlier in (old self).applied() { result.applied[0].depends_on(earlier) }
+  claim result.applied[0].trip == instruction.trip
+    and result.applied[0].action == instruction.action
+
+  // It depends on every order that the room had issued or applied, and on no other.
+  claim every other: Order {
+    result.applied[0].depends_on(other) == (old @board).ledger.has(other.id)
+  }
 
   order = Frozen.of(@board.ledger.stamp(@id, instruction))
   @apply(order)
