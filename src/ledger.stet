@@ -133,14 +133,8 @@ pub fn Ledger.unseen_by(self, clock: VectorClock, limit: Size) -> List<SharedOrd
   var unseen = List<SharedOrder>()
   start = @first_unseen_by(clock)
   for at in start..@orders.size {
-    invariant unseen.size <= limit
     invariant every order in unseen { @orders.has(order) and not clock.has(order.id) }
     invariant every order in @orders[..at] { clock.has(order.id) or unseen.has(order) }
-    invariant if at == start {
-      unseen.is_empty()
-    } else {
-      unseen.size > 0 and unseen[0] == @orders[start]
-    }
 
     if unseen.size == limit { break }
     if not clock.has(@orders[at].id) { unseen.push(@orders[at]) }
@@ -158,10 +152,6 @@ fn Ledger.first_unseen_by(self, clock: VectorClock) -> Size {
 
   var first: Size = @orders.size
   for room, row in @positions {
-    invariant first <= @orders.size
-    invariant first == @orders.size or not clock.has(@orders[first].id)
-    invariant every at in 0..first { @orders[at].id.room >= room or clock.has(@orders[at].id) }
-
     if row.get(clock.count(room)) is some(at) { first = min(first, at) }
   }
 

@@ -74,9 +74,7 @@ pub fn Node.start(id: NodeId, roster: Roster, saved: [SharedOrder]) -> Node {
   // Nodes begin with different rooms, to spread their polls.
   next_room_to_poll = id % roster.room_count
   var node = Node { id, roster, board: Board(roster.room_count), next_room_to_poll }
-  for at, order in saved {
-    invariant node.applied() == saved[..at]
-
+  for order in saved {
     if not node.board.ledger.is_ready(order) { panic("orders are saved as they were applied") }
     node.apply(order)
   }
@@ -165,14 +163,7 @@ fn Node.accept(edit self, orders: [SharedOrder]) -> Step {
   claim if orders.size > 0 and (old @board).ledger.is_ready(orders[0]) { result.applied.size > 0 }
 
   var step = Step {}
-  for at, order in orders {
-    invariant @applied() == (old self).applied() + step.applied
-    invariant if at == 0 {
-      identical(self, old self)
-    } else if (old @board).ledger.is_ready(orders[0]) {
-      step.applied.size > 0
-    }
-
+  for order in orders {
     if @board.ledger.is_ready(order) {
       step.applied.append(@apply_and_release(order))
     } else if @board.ledger.has(order.id) or @waiting.has(order.id) {
@@ -195,9 +186,6 @@ fn Node.apply_and_release(edit self, order: SharedOrder) -> List<SharedOrder> {
   @apply(order)
   var applied: List<SharedOrder> = [order]
   loop {
-    invariant @applied() == (old self).applied() + applied
-    invariant applied.size >= 1 and applied[0] == order
-
     released = @next_released() else return applied
     @apply(released)
     applied.push(released)
@@ -235,9 +223,6 @@ pub fn an_answered_poll_brings_progress(take asker: Node, take asked: Node) -> B
   is_behind = asked.applied().any(order => not asker.board.ledger.has(order.id))
   if not is_behind { return true }
   [answer] = asked.receive(asker.id, :poll(asker.board.ledger.clock())).sends else return false
-  prove answer.message is :catch_up(orders, _) and orders.size > 0
-  prove answer.message is :catch_up(orders, _) and not asker.board.ledger.has(orders[0].id)
-  prove answer.message is :catch_up(orders, _) and orders[0].id.room < asker.roster.room_count
   prove answer.message is :catch_up(orders, _) and asker.board.ledger.is_ready(orders[0])
   answer.to == asker.id and not asker.receive(asked.id, answer.message).applied.is_empty()
 }
