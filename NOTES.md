@@ -16,3 +16,21 @@
 4. After an outage or a restart, a bus catches up on everything that it missed.
 5. Buses that have the same orders follow the same one for each trip, however those arrived.
 6. Every clash is reported, and nothing else is reported as one.
+
+## Other rules
+- Every bus applies every order, for all trips, since an order can depend on one for another trip.
+- A bus that's catching up applies the orders that it missed one after another, so it may follow a
+  detour for a moment, until the lift that comes after it arrives.
+- Orders that say exactly the same don't clash. Two detours by different roads do.
+- Each clashing pair is reported once by each room, even if a later order has replaced one of them.
+  So the winner of a pair needn't be what the trip follows now. Buses report nothing.
+- An order whose room crashes while saving it is either kept, and reaches everyone after the room
+  restarts, or was never issued.
+- A room that's down skips the script's orders and crashes. One that's only out of range still
+  gives orders. Restarting a running node reboots it, and calls off a `crash-on-save`.
+- Buses only talk to rooms. While no room is within reach, a bus stays as it is.
+- A script's events may be in any order. Those with the same time happen as written.
+- After its last event, a run goes on until every running node has the same orders as each running
+  room that it can reach. A node that's left down or cut off is listed, and isn't a failure. The run
+  fails if a day, plus three times the longest delay, goes by with no order applied.
+- Orders are kept for the whole run, and never expire.

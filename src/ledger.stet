@@ -33,6 +33,7 @@ pub type Ledger {
       and @positions[order.id.room][order.id.number - 1] == at
   }
 
+  // Each room's orders are in the order that it numbered them.
   claim every row in @positions {
     every later, at in row {
       every earlier in 0..later { row[earlier] < at }
