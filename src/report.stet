@@ -48,8 +48,7 @@ pub fn Report.summary(self) -> Text {
 
 // What the running buses follow. A trip only has several rows if some of them are behind.
 fn Report.trips(self) -> Text {
-  if @orders.is_empty() { return "" }
-  var rows: List<List<Text>> = [["Trip", "Buses", "Following"]]
+  var rows = List<List<Text>>()
   for trip in Set.of(@orders.map(order => order.trip)).keys().sorted() {
     var followers = Map<SharedOrder?, Int>()
     for machine in @cluster.machines[@scenario.rooms.size..] {
@@ -62,7 +61,7 @@ fn Report.trips(self) -> Text {
     }
   }
 
-  unicode.format_table(rows, [])
+  table_text(["Trip", "Buses", "Following"], rows)
 }
 
 // Each clash once, with when it was first reported.
@@ -79,9 +78,11 @@ fn Report.clashes(self) -> Text {
     }
   }
 
-  if rows.is_empty() { return "" }
-  heading: List<Text> = ["Clash at", "Reported by", "Orders"]
-  unicode.format_table([heading] + rows.values(), [])
+  table_text(["Clash at", "Reported by", "Orders"], rows.values())
+}
+
+fn table_text(heading: List<Text>, rows: List<List<Text>>) -> Text {
+  if rows.is_empty() { "" } else { unicode.format_table([heading] + rows, []) }
 }
 
 // The nodes that are down, or lack some orders.

@@ -16,3 +16,9 @@ test "a breach fails the run, and is named" {
   ]
   expect not report.verdict().contains("OK: no order")
 }
+
+test "there's no table of trips if no bus is running" {
+  scenario = script.parse("rooms north\nbuses bus12\n08:00 bus12 crash\n08:01 north cancel 7A")
+  played = cluster.play(scenario)
+  expect Report(scenario, played).summary().starts_with("bus12 is down, and has 0 of 1 order.\n")
+}
