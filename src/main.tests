@@ -50,8 +50,9 @@ test "the timeline of a lift that overtakes its detour" with scenarios {
 
 test "a clash is listed, and every bus follows its winner" with scenarios {
   with_tool(() => {
-    result = run_command("run clash")
+    result = run_command("run clash --timeline")
     expect result.exit_code == 0
+    expect result.stdout.count("reports a clash: south#1") == 2
     expect result.stdout.contains("7A    3 of 3  south#1 (short-turn 7A at Town Hall)\n")
     expect result.stdout.contains(
       "north, south  south#1 (short-turn 7A at Town Hall) beats north#1 (detour 7A via Mill Street)\n"
@@ -119,6 +120,8 @@ test "bad input exits with 2, and says why" with scenarios {
     scenarios.write_file("binary", [u8(255)])
     expect run_command("run binary")
       == CommandResult { exit_code: 2, stderr: "dispatch: the script isn't UTF-8\n" }
+    expect run_command("run -", input: "rooms north").stderr
+      == "dispatch: a script needs a `rooms` line and a `buses` line\n"
     expect run_command("").exit_code == 2
   })
 }

@@ -73,6 +73,7 @@ test "a mistake is reported with its line" {
   expect complaint("loss 101%") == "expected a share from 0% to 100%, but found `101%`"
   expect complaint("repeat 5") == "expected a share from 0% to 100%, but found `5`"
   expect complaint("delay 9s to 1s") == "9s is longer than 1s"
+  expect complaint("delay soon to 1s").starts_with("expected a delay")
   expect complaint("delay -1s to 1s").starts_with("expected a delay")
   expect complaint("08:00 12 slow north by 1000h").starts_with("expected a delay")
   expect complaint("trams 1").starts_with("expected a time, or one of `rooms NAME...`")

@@ -37,5 +37,10 @@ expect_text out FAILED
 expect_exit 2 "$PROGRAM" run missing
 expect_text err 'no such file or folder'
 
+if [ -w /dev/full ]; then
+  expect_exit 3 sh -c '"$0" run script > /dev/full' "$PROGRAM"
+  expect_exit 3 sh -c '"$0" generate > /dev/full' "$PROGRAM"
+fi
+
 expect_exit 0 "$PROGRAM" --help
 expect_text out usage
