@@ -46,6 +46,11 @@ pub type Node {
   next_room_to_poll: RoomId,
 }
   claim @board.ledger.room_count() == @roster.room_count
+  claim @next_room_to_poll < @roster.room_count
+  claim every method { @id == old @id and @roster == old @roster }
+
+  // However busy a node is, no room loses its turn to be polled.
+  claim every method except [poll] { @next_room_to_poll == old @next_room_to_poll }
 
   // A room reports every clash among the orders that it has.
   claim if @roster.is_room(@id) {
@@ -111,12 +116,28 @@ pub fn Node.issue(edit self, instruction: Instruction) -> Step {
 // a node can't tell that it has been out of range, so it's this that makes up for every loss.
 pub fn Node.poll(edit self) -> Step {
   claim @applied() == (old self).applied() and result.applied.is_empty()
+  claim result.sends.size <= 1
+  claim every sent in result.sends {
+    @roster.is_room(sent.to) and sent.to != @id and sent.message == :poll(@board.ledger.clock())
+  }
+
+  // Each other room is polled, or moves up the line.
+  claim every room in 0..@roster.room_count {
+    room == @id
+      or (result.sends.size == 1 and result.sends[0].to == room)
+      or @rooms_ahead_of(room) < (old self).rooms_ahead_of(room)
+  }
 
   if @next_room_to_poll == @id { @next_room_to_poll = (@id + 1) % @roster.room_count }
   to = @next_room_to_poll
   @next_room_to_poll = (to + 1) % @roster.room_count
   if to == @id { return Step {} }  // This is the only room.
   Step { sends: [Envelope { to, message: :poll(@board.ledger.clock()) }] }
+}
+
+// How many rooms have their turn to be polled before this one does.
+spec fn Node.rooms_ahead_of(self, room: Int) -> Int {
+  room - @next_room_to_poll + if room < @next_room_to_poll { @roster.room_count } else { 0 }
 }
 
 // A node only polls in reply to a message that told it something new. If it did so for repeats too,
@@ -212,6 +233,23 @@ fn Node.apply(edit self, order: SharedOrder) {
   if @roster.is_room(@id) { @clashes.append(clash.find(@board.ledger, order)) }
   @board.apply(order)
   _ = @waiting.swap_remove(order.id)
+}
+
+// From any state, a node that polls as many times as there are rooms has polled each other room.
+// This function is only here to be proved.
+pub fn every_room_is_polled_in_turn(take node: Node, room: RoomId) -> Bool {
+  require node.roster.is_room(room) and room != node.id
+  claim result
+
+  room_count = node.roster.room_count
+  for turn in 0..room_count {
+    invariant node.roster.room_count == room_count and room != node.id
+    invariant node.rooms_ahead_of(room) < room_count - turn
+
+    if node.poll().sends.any(sent => sent.to == room) { return true }
+  }
+
+  false
 }
 
 // Whenever a poll and its answer get through, a node that lacked any of the other's orders applies
