@@ -22,6 +22,13 @@ pub type Message =
   | poll(VectorClock)                         // "This is what I have. Did I miss anything?"
   | catch_up(List<SharedOrder>, VectorClock)  // "You missed these, and this is what I have."
 
+pub spec fn Message.carries(self, order: SharedOrder) -> Bool {
+  match self {
+    :orders(orders) | :catch_up(orders, _) => orders.has(order)
+    :poll(_) => false
+  }
+}
+
 pub data Envelope { to: NodeId, message: Message }
 
 // The host has to save `applied`, in order, before it acts on any of it or sends anything.
@@ -49,6 +56,20 @@ pub type Node {
   claim @next_room_to_poll < @roster.room_count
   claim every method { @id == old @id and @roster == old @roster }
 
+  claim every id, order in @waiting { order.id == id }
+
+  // A held order is applied as soon as all that it depends on has been.
+  claim every pub method {
+    if (old self).holds_nothing_ready() { @holds_nothing_ready() }
+  }
+
+  // Only a crash makes a node forget an order.
+  claim every method {
+    every id: OrderId {
+      if (old self).has_heard(id) { @has_heard(id) }
+    }
+  }
+
   // However busy a node is, no room loses its turn to be polled.
   claim every method except [poll] { @next_room_to_poll == old @next_room_to_poll }
 
@@ -71,10 +92,20 @@ pub type Node {
       and @board.ledger.orders.has(found.loser)
   }
 
+pub spec fn Node.holds(self, order: SharedOrder) -> Bool { @waiting.get(order.id) == order }
+
+// Whether an order with this id has been applied, or is being held.
+pub spec fn Node.has_heard(self, id: OrderId) -> Bool { @board.ledger.has(id) or @waiting.has(id) }
+
+pub spec fn Node.holds_nothing_ready(self) -> Bool {
+  every _, order in @waiting { not @board.ledger.is_ready(order) }
+}
+
 // Starts or restarts a node. `saved` is all that its host has saved, which is nothing at first.
 pub fn Node.start(id: NodeId, roster: Roster, saved: [SharedOrder]) -> Node {
   claim result.applied() == saved
   claim result.id == id and result.roster == roster
+  claim result.waiting.is_empty() and result.holds_nothing_ready()
 
   // Nodes begin with different rooms, to spread their polls.
   next_room_to_poll = id % roster.room_count
@@ -93,7 +124,7 @@ pub fn Node.applied(self) -> [SharedOrder] { @board.ledger.orders }
 pub fn Node.issue(edit self, instruction: Instruction) -> Step {
   require @roster.is_room(@id)
   claim @applied() == (old self).applied() + result.applied
-  claim result.applied.size == 1
+  claim result.applied.size >= 1 and result.applied[0].id.room == @id
   claim result.applied[0].trip == instruction.trip
     and result.applied[0].action == instruction.action
 
@@ -102,9 +133,14 @@ pub fn Node.issue(edit self, instruction: Instruction) -> Step {
     result.applied[0].depends_on(other) == (old @board).ledger.has(other.id)
   }
 
+  // Nothing else is applied, unless the room was holding it.
+  claim every order in result.applied[1..] { (old self).holds(order) }
+  claim every order: SharedOrder {
+    if @holds(order) { (old self).holds(order) }
+  }
+
   order = Frozen.of(@board.ledger.stamp(@id, instruction))
-  @apply(order)
-  var step = Step { applied: [order] }
+  var step = Step { applied: @apply_and_release(order) }
   for to in 0..@roster.node_count {
     if to != @id { step.send(to, :orders([order])) }
   }
@@ -150,6 +186,17 @@ pub fn Node.receive(edit self, from: NodeId, message: Message) -> Step {
     result.applied.size > 0
   }
 
+  // A node makes no order up. What it applies or holds came in this message, or was already held.
+  claim every order in result.applied { message.carries(order) or (old self).holds(order) }
+  claim every order: SharedOrder {
+    if @holds(order) { message.carries(order) or (old self).holds(order) }
+  }
+
+  // Nor does it drop one.
+  claim every order: SharedOrder {
+    if message.carries(order) { @has_heard(order.id) }
+  }
+
   match message {
     :orders(orders) => {
       var step = @accept(orders)
@@ -182,9 +229,18 @@ fn Node.answer_poll(self, from: NodeId, theirs: VectorClock) -> List<Envelope> {
 fn Node.accept(edit self, orders: [SharedOrder]) -> Step {
   claim @applied() == (old self).applied() + result.applied
   claim if orders.size > 0 and (old @board).ledger.is_ready(orders[0]) { result.applied.size > 0 }
+  claim every order in result.applied { orders.has(order) or (old self).holds(order) }
+  claim every order: SharedOrder {
+    if @holds(order) { orders.has(order) or (old self).holds(order) }
+  }
+
+  claim every order in orders { @has_heard(order.id) }
+  claim if (old self).holds_nothing_ready() { @holds_nothing_ready() }
 
   var step = Step {}
-  for order in orders {
+  for at, order in orders {
+    invariant every earlier in orders[..at] { @has_heard(earlier.id) }
+
     if @board.ledger.is_ready(order) {
       step.applied.append(@apply_and_release(order))
     } else if @board.ledger.has(order.id) or @waiting.has(order.id) {
@@ -203,6 +259,12 @@ fn Node.apply_and_release(edit self, order: SharedOrder) -> List<SharedOrder> {
   proved require @board.ledger.is_ready(order)
   claim @applied() == (old self).applied() + result
   claim result.size >= 1 and result[0] == order
+  claim every released in result[1..] { (old self).holds(released) }
+  claim every held: SharedOrder {
+    if @holds(held) { (old self).holds(held) }
+  }
+
+  claim @holds_nothing_ready()
 
   @apply(order)
   var applied: List<SharedOrder> = [order]
@@ -215,7 +277,8 @@ fn Node.apply_and_release(edit self, order: SharedOrder) -> List<SharedOrder> {
 
 // Only a room's next order can be ready, so this needn't look through all that are waiting.
 fn Node.next_released(self) -> SharedOrder? {
-  claim if result is some(order) { @board.ledger.is_ready(order) }
+  claim if result is some(order) { @board.ledger.is_ready(order) and @holds(order) }
+  claim if result is none { @holds_nothing_ready() }
 
   if @waiting.is_empty() { return none }
   for room in 0..@roster.room_count {
@@ -229,6 +292,9 @@ fn Node.next_released(self) -> SharedOrder? {
 fn Node.apply(edit self, order: SharedOrder) {
   proved require @board.ledger.is_ready(order)
   claim @applied() == (old self).applied() + [order]
+  claim every held: SharedOrder {
+    if @holds(held) { (old self).holds(held) }
+  }
 
   if @roster.is_room(@id) { @clashes.append(clash.find(@board.ledger, order)) }
   @board.apply(order)

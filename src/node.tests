@@ -33,6 +33,13 @@ test "a chain of orders that arrives backward is released in one step" {
   expect node.waiting.is_empty()
 }
 
+test "a held order is released by an order that the room gives, as by one that it hears" {
+  var room = Node.start(north, roster, [])
+  _ = room.receive(south, :orders([lift()]))
+  step = room.issue(Instruction { trip: "7A", action: :detour("Mill Street") })
+  expect step.applied == [detour(), lift()]
+}
+
 test "a repeat is ignored, whether the order was applied or is waiting" {
   var node = Node.start(bus, roster, [])
   _ = node.receive(north, :orders([lift()]))
