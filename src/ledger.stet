@@ -124,6 +124,13 @@ pub fn Ledger.unseen_by(self, clock: VectorClock, limit: Size) -> List<SharedOrd
     every order in @orders { clock.has(order.id) or result.has(order) }
   }
 
+  // They begin with the oldest.
+  claim every at, order in @orders {
+    is_oldest = not clock.has(order.id)
+      and every earlier in 0..at { clock.has(@orders[earlier].id) }
+    if is_oldest and limit > 0 { result.size > 0 and result[0] == order }
+  }
+
   // Whoever has that clock can apply the first of them at once.
   claim if result.size > 0 {
     every id: OrderId {

@@ -1,7 +1,10 @@
 // The rules that each room and bus follows. A node has no clock, disk or radio of its own. Its host
 // tells it what happened, and it answers with a Step that says what to save and what to send.
+part catching_up
+
 import ./board { Board }
 import ./clash { Clash, is_clash }
+import ./ledger { Ledger }
 import ./order { Instruction, Order, OrderId, RoomId, SharedOrder, VectorClock }
 
 // How often a host should call `Node.poll`.
@@ -179,11 +182,27 @@ spec fn Node.rooms_ahead_of(self, room: Int) -> Int {
 // A node only polls in reply to a message that told it something new. If it did so for repeats too,
 // a radio that repeats messages would multiply them without end.
 pub fn Node.receive(edit self, from: NodeId, message: Message) -> Step {
+  claim terminates
   claim @applied() == (old self).applied() + result.applied
-  claim if message is :catch_up(orders, _)
+  claim if message is :orders(orders) | :catch_up(orders, _)
       and orders.size > 0
       and (old @board).ledger.is_ready(orders[0]) {
-    result.applied.size > 0
+    result.applied.size > 0 and result.applied[0] == orders[0]
+  }
+
+  // The sender of a poll or of an answer is sent the oldest orders that it lacks.
+  claim if message is :poll(theirs) {
+    unseen = @board.ledger.unseen_by(theirs, orders_per_message)
+    if unseen.size > 0 or not @board.ledger.has_all(theirs) {
+      result.sends == [Envelope { to: from, message: :catch_up(unseen, @board.ledger.clock()) }]
+    }
+  }
+
+  claim if message is :catch_up(_, theirs) {
+    unseen = @board.ledger.unseen_by(theirs, orders_per_message)
+    if unseen.size > 0 {
+      result.sends.last() == Envelope { to: from, message: :orders(unseen) }
+    }
   }
 
   // A node makes no order up. What it applies or holds came in this message, or was already held.
@@ -228,7 +247,10 @@ fn Node.answer_poll(self, from: NodeId, theirs: VectorClock) -> List<Envelope> {
 // Applies the orders that are ready, along with any that were waiting for them, and holds the rest.
 fn Node.accept(edit self, orders: [SharedOrder]) -> Step {
   claim @applied() == (old self).applied() + result.applied
-  claim if orders.size > 0 and (old @board).ledger.is_ready(orders[0]) { result.applied.size > 0 }
+  claim if orders.size > 0 and (old @board).ledger.is_ready(orders[0]) {
+    result.applied.size > 0 and result.applied[0] == orders[0]
+  }
+
   claim every order in result.applied { orders.has(order) or (old self).holds(order) }
   claim every order: SharedOrder {
     if @holds(order) { orders.has(order) or (old self).holds(order) }
@@ -240,6 +262,10 @@ fn Node.accept(edit self, orders: [SharedOrder]) -> Step {
   var step = Step {}
   for at, order in orders {
     invariant every earlier in orders[..at] { @has_heard(earlier.id) }
+    invariant if at == 0 { step.applied.is_empty() and identical(self, old self) }
+    invariant if at > 0 and (old @board).ledger.is_ready(orders[0]) {
+      step.applied.size > 0 and step.applied[0] == orders[0]
+    }
 
     if @board.ledger.is_ready(order) {
       step.applied.append(@apply_and_release(order))
@@ -269,6 +295,8 @@ fn Node.apply_and_release(edit self, order: SharedOrder) -> List<SharedOrder> {
   @apply(order)
   var applied: List<SharedOrder> = [order]
   loop {
+    decreases @waiting.size
+
     released = @next_released() else return applied
     @apply(released)
     applied.push(released)
@@ -292,6 +320,7 @@ fn Node.next_released(self) -> SharedOrder? {
 fn Node.apply(edit self, order: SharedOrder) {
   proved require @board.ledger.is_ready(order)
   claim @applied() == (old self).applied() + [order]
+  claim if (old self).holds(order) { @waiting.size < old @waiting.size }
   claim every held: SharedOrder {
     if @holds(held) { (old self).holds(held) }
   }
@@ -299,34 +328,4 @@ fn Node.apply(edit self, order: SharedOrder) {
   if @roster.is_room(@id) { @clashes.append(clash.find(@board.ledger, order)) }
   @board.apply(order)
   _ = @waiting.swap_remove(order.id)
-}
-
-// From any state, a node that polls as many times as there are rooms has polled each other room.
-// This function is only here to be proved.
-pub fn every_room_is_polled_in_turn(take node: Node, room: RoomId) -> Bool {
-  require node.roster.is_room(room) and room != node.id
-  claim result
-
-  room_count = node.roster.room_count
-  for turn in 0..room_count {
-    invariant node.roster.room_count == room_count and room != node.id
-    invariant node.rooms_ahead_of(room) < room_count - turn
-
-    if node.poll().sends.any(sent => sent.to == room) { return true }
-  }
-
-  false
-}
-
-// Whenever a poll and its answer get through, a node that lacked any of the other's orders applies
-// at least one more. This function is only here to be proved.
-pub fn an_answered_poll_brings_progress(take asker: Node, take asked: Node) -> Bool {
-  require asker.roster == asked.roster
-  claim result
-
-  is_behind = asked.applied().any(order => not asker.board.ledger.has(order.id))
-  if not is_behind { return true }
-  [answer] = asked.receive(asker.id, :poll(asker.board.ledger.clock())).sends else return false
-  prove answer.message is :catch_up(orders, _) and asker.board.ledger.is_ready(orders[0])
-  answer.to == asker.id and not asker.receive(asked.id, answer.message).applied.is_empty()
 }

@@ -115,6 +115,23 @@ test "a bus hands a room the orders that it lacks" {
   expect room.applied() == [detour()]
 }
 
+// The proof only covers calls that return, so this shows that they do.
+test "a bus and a room that each lack many orders end up with all, through restarts and chatter" {
+  souths = List.filled_by(70, n => order_from(south, [0, n], trip: "9"))
+  var room = Node.start(south, roster, souths), node = Node.start(bus, roster, backlog(70))
+  late: List<Message> = [:orders([order_from(north, [69, 0])])]
+  round = Round {
+    node_restarts: each(false, true),
+    room_restarts: each(false, true),
+    lost_polls: each(0, 1),
+    chatter: Chatter { before_poll: late, before_answer: late, before_hand_back: late },
+  }
+
+  polling_brings_every_order(edit node, edit room, [round, round, round])
+  expect node.applied() == (backlog(70) + souths)[..]
+  expect room.applied() == (souths + backlog(70))[..]
+}
+
 test "an early order prompts a poll of its sender" {
   var node = Node.start(bus, roster, [])
   poll = Envelope { to: south, message: :poll(VectorClock { counts: [0, 0] }) }
