@@ -120,6 +120,7 @@ pub fn Ledger.unseen_by(self, clock: VectorClock, limit: Size) -> List<SharedOrd
   claim every order in result { @orders.has(order) and not clock.has(order.id) }
 
   // Only the limit leaves any out.
+  claim if result.size < limit { result == @orders.filter(order => not clock.has(order.id)) }
   claim if result.size < limit {
     every order in @orders { clock.has(order.id) or result.has(order) }
   }
@@ -140,9 +141,11 @@ pub fn Ledger.unseen_by(self, clock: VectorClock, limit: Size) -> List<SharedOrd
 
   var unseen = List<SharedOrder>()
   start = @first_unseen_by(clock)
+  proof filter_none(@orders[..start], order => not clock.has(order.id))
   for at in start..@orders.size {
     invariant every order in unseen { @orders.has(order) and not clock.has(order.id) }
     invariant every order in @orders[..at] { clock.has(order.id) or unseen.has(order) }
+    invariant unseen == @orders[..at].filter(order => not clock.has(order.id))
 
     if unseen.size == limit { break }
     if not clock.has(@orders[at].id) { unseen.push(@orders[at]) }

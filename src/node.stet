@@ -3,7 +3,7 @@
 part catching_up
 
 import ./board { Board }
-import ./clash { Clash, is_clash }
+import ./clash { Clash, clashes_among, is_clash }
 import ./ledger { Ledger }
 import ./order { Instruction, Order, OrderId, RoomId, SharedOrder, VectorClock }
 
@@ -66,6 +66,9 @@ pub type Node {
     if (old self).holds_nothing_ready() { @holds_nothing_ready() }
   }
 
+  // Clashes are only ever added at the end of the list.
+  claim every method { (old @clashes).is_prefix_of(@clashes) }
+
   // Only a crash makes a node forget an order.
   claim every method {
     every id: OrderId {
@@ -94,6 +97,16 @@ pub type Node {
       and @board.ledger.orders.has(found.winner)
       and @board.ledger.orders.has(found.loser)
   }
+
+  // No clash is listed twice.
+  claim @clashes.all_distinct(found => found)
+
+  // The list depends only on the orders that were applied, so a restart gives the same one.
+  claim @clashes == clashes_to_report(@roster.is_room(@id), @board.ledger.orders)
+
+pub spec fn clashes_to_report(is_room: Bool, orders: [SharedOrder]) -> [Clash] {
+  if is_room { clashes_among(orders) } else { [] }
+}
 
 pub spec fn Node.holds(self, order: SharedOrder) -> Bool { @waiting.get(order.id) == order }
 
@@ -328,4 +341,11 @@ fn Node.apply(edit self, order: SharedOrder) {
   if @roster.is_room(@id) { @clashes.append(clash.find(@board.ledger, order)) }
   @board.apply(order)
   _ = @waiting.swap_remove(order.id)
+}
+
+// A room that restarts finds the clashes that it had before, in the same order.
+pub proof fn a_restart_finds_the_same_clashes(node: Node) {
+  claim if Node.start(node.id, node.roster, node.applied()) returns restarted {
+    restarted.clashes == node.clashes
+  }
 }
