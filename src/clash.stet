@@ -72,3 +72,12 @@ proof fn no_clash_repeats(order: SharedOrder, others: [SharedOrder]) {
     == clashes_with(order, earlier)
       + if is_clash(order, last) { [between(order, last)] } else { [] }
 }
+
+pub proof fn later_orders_only_add_clashes(start: [SharedOrder], whole: [SharedOrder]) {
+  require start.is_prefix_of(whole)
+  claim clashes_among(start).is_prefix_of(clashes_among(whole))
+
+  if start.size < whole.size {
+    later_orders_only_add_clashes(start, whole[..whole.size - 1])
+  }
+}

@@ -1,7 +1,8 @@
-// Plays a scenario. This is the nodes' host: it gives each a disk, a timer and the radio.
+// Plays a scenario. This is the nodes' host: it gives each a machine, a timer and the radio.
 import random
-import ./node { Node, NodeId, Roster, Step, poll_interval }
-import ./order { SharedOrder }
+import ./clash { Clash }
+import ./machine { Input, Machine, Outcome }
+import ./node { NodeId, Roster, poll_interval }
 import ./radio { Packet, Radio }
 import ./scenario { Change, Event, Scenario }
 import ./timeline { Entry, Happening }
@@ -9,13 +10,6 @@ import ./timeline { Entry, Happening }
 // After the last event, a run gives up if no node applies an order for this long, beyond the time
 // that messages take.
 pub const patience = 24h
-
-pub type Machine {
-  pub readonly node: Node?,                   // This is none while the machine is down.
-  pub readonly disk: List<SharedOrder> = [],  // Only this survives a crash.
-  will_crash_on_save: Bool = false,
-  clashes_recorded: Size = 0,  // how many of the node's are in the timeline
-}
 
 pub type Cluster {
   roster: Roster,
@@ -29,10 +23,18 @@ pub type Cluster {
   round_start: Duration,
   next_poller: NodeId = 0,
 }
+  // Nothing that a machine has saved is ever lost.
+  claim every method {
+    @machines.size == old @machines.size
+      and every id, machine in old @machines { machine.disk.is_prefix_of(@machines[id].disk) }
+  }
 
 // Plays every event, and then runs on until the nodes have caught up or it's plain that they won't.
 // The same scenario always gives the same run.
 pub fn play(scenario: Scenario) -> Cluster {
+  claim never uses Radio.send except [Cluster.send]
+  claim never uses Machine.new except [Cluster.new]
+
   var cluster = Cluster(scenario)
   for event in scenario.events {
     cluster.run_until(event.at)
@@ -48,7 +50,7 @@ fn Cluster.new(scenario: Scenario) -> Cluster {
   start = scenario.events.first()?.at else 0s
   Cluster {
     roster,
-    machines: List.filled_by(roster.node_count, id => Machine { node: Node.start(id, roster, []) }),
+    machines: List.filled_by(roster.node_count, id => Machine(id, roster)),
     radio: Radio(scenario.conditions, random.stream(scenario.seed, 0)),
     crash_rng: random.stream(scenario.seed, 1),
     now: start,
@@ -100,15 +102,13 @@ fn Cluster.poll(edit self) {
   id = @next_poller
   @next_poller = (id + 1) % @roster.node_count
   if @next_poller == 0 { @round_start += poll_interval }
-  edit node = @machines[id].node else return
-  @carry_out(id, node.poll())
+  @drive(id, :poll_timer)
 }
 
 fn Cluster.deliver(edit self, due: Duration) {
   @now = due
-  packet = @radio.land() else return
-  edit node = @machines[packet.to].node else return
-  @carry_out(packet.to, node.receive(packet.from, packet.message))
+  Packet { from, to, message } = @radio.land() else return
+  @drive(to, :message(from, message))
 }
 
 fn Cluster.perform(edit self, event: Event) {
@@ -119,69 +119,47 @@ fn Cluster.perform(edit self, event: Event) {
     return
   }
 
+  var clashes = List<Clash>()
   match event.change {
     :issue(instruction) => {
-      edit node = machine.node else panic("a room that's down was refused above")
-      @carry_out(id, node.issue(instruction))
+      @drive(id, :instruction(instruction))
       return
     }
     :crash => machine.crash()
-    :crash_on_save => machine.will_crash_on_save = true
-    :restart => {
-      machine.crash()
-      machine.node = Node.start(id, @roster, machine.disk)
-    }
+    :crash_on_save => machine.crash_on_next_save()
+    :restart => clashes = machine.restart()
     :out_of_range => @radio.set_in_range(id, false)
     :in_range => @radio.set_in_range(id, true)
     :link(to, link) => @radio.set_link(id, to, link)
   }
 
   @record(id, :changed(Frozen.of(event.change)))
-  @record_clashes(id)
+  for clash in clashes { @record(id, :reported(clash)) }
 }
 
-fn Machine.crash(edit self) {
-  @node = none
-  @will_crash_on_save = false
-}
-
-// Saves first, and only then sends. An order takes effect at the moment that it's saved.
-fn Cluster.carry_out(edit self, id: NodeId, take step: Step) {
-  if @machines[id].will_crash_on_save and not step.applied.is_empty() {
-    // Anything from none of the orders to all of them reaches the disk, and nothing is sent.
-    saved = @crash_rng.between(0, step.applied.size)
-    @save(id, step.applied[..saved])
-    @machines[id].crash()
-    @record(id, :crashed_on_save(step.applied.size - saved))
-    return
-  }
-
+// Gives a machine something to do, and then records and sends what came of it.
+fn Cluster.drive(edit self, id: NodeId, input: Input) {
+  Outcome { step, clashes, unsaved } = @machines[id].handle(input, edit @crash_rng)
   for order in step.ignored { @record(id, :ignored(order)) }
   for order in step.held { @record(id, :held(order)) }
-  @save(id, step.applied)
-  @record_clashes(id)
-  for envelope in take step.sends {
-    @radio.send(@now, Packet { from: id, to: envelope.to, message: envelope.message })
-  }
-}
-
-fn Cluster.save(edit self, id: NodeId, orders: [SharedOrder]) {
-  for order in orders {
-    @machines[id].disk.push(order)
+  for order in step.applied {
     @record(id, if order.id.room == id { :issued(order) } else { :applied(order) })
     @last_progress = @now
   }
+
+  for clash in clashes { @record(id, :reported(clash)) }
+  if unsaved is some(count) { @record(id, :crashed_on_save(count)) }
+  for envelope in take step.sends {
+    @send(Packet { from: id, to: envelope.to, message: envelope.message })
+  }
 }
 
-// A restarted room finds its old clashes again, in the same order, so only later ones are news.
-fn Cluster.record_clashes(edit self, id: NodeId) {
-  edit machine = @machines[id]
-  node = machine.node else return
-  for clash in node.clashes[machine.clashes_recorded..] {
-    @timeline.push(Entry { at: @now, node: id, what: :reported(clash) })
-  }
+// No order goes on the air until its sender has saved it.
+fn Cluster.send(edit self, take packet: Packet) {
+  proved require packet.from < @machines.size
+    and packet.message.only_carries(@machines[packet.from].disk)
 
-  machine.clashes_recorded = node.clashes.size
+  @radio.send(@now, packet)
 }
 
 fn Cluster.record(edit self, node: NodeId, take what: Happening) {

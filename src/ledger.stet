@@ -40,6 +40,23 @@ pub type Ledger {
     }
   }
 
+// Whether a node could have applied these orders in turn. Each is new, comes from one of the rooms,
+// and follows all that it depends on.
+pub spec fn is_history(orders: [SharedOrder], room_count: Int) -> Bool {
+  orders.all_distinct(order => order.id) and every at, order in orders {
+    order.id.room < room_count and every id: OrderId {
+      if order.after.has(id) {
+        any earlier in 0..at { orders[earlier].id == id }
+      }
+    }
+  }
+}
+
+pub proof fn a_history_can_be_cut(start: [SharedOrder], whole: [SharedOrder], room_count: Int) {
+  require is_history(whole, room_count), start.is_prefix_of(whole)
+  claim is_history(start, room_count)
+}
+
 pub fn Ledger.new(room_count: Size) -> Ledger {
   claim result.orders.is_empty() and result.room_count() == room_count
 

@@ -4,7 +4,7 @@ part catching_up
 
 import ./board { Board }
 import ./clash { Clash, clashes_among, is_clash }
-import ./ledger { Ledger }
+import ./ledger { Ledger, is_history }
 import ./order { Instruction, Order, OrderId, RoomId, SharedOrder, VectorClock }
 
 // How often a host should call `Node.poll`.
@@ -32,6 +32,13 @@ pub spec fn Message.carries(self, order: SharedOrder) -> Bool {
   }
 }
 
+pub spec fn Message.only_carries(self, known: [SharedOrder]) -> Bool {
+  match self {
+    :orders(orders) | :catch_up(orders, _) => every order in orders { known.has(order) }
+    :poll(_) => true
+  }
+}
+
 pub data Envelope { to: NodeId, message: Message }
 
 // The host has to save `applied`, in order, before it acts on any of it or sends anything.
@@ -46,8 +53,8 @@ pub data Step {
 fn Step.send(edit self, to: NodeId, take message: Message) { @sends.push(Envelope { to, message }) }
 
 pub type Node {
-  id: NodeId,
-  roster: Roster,
+  pub readonly id: NodeId,
+  pub readonly roster: Roster,
   pub readonly board: Board,
   // What a room reports to its controllers, oldest first. A restart finds them again.
   pub readonly clashes: List<Clash> = [],
@@ -119,6 +126,7 @@ pub spec fn Node.holds_nothing_ready(self) -> Bool {
 
 // Starts or restarts a node. `saved` is all that its host has saved, which is nothing at first.
 pub fn Node.start(id: NodeId, roster: Roster, saved: [SharedOrder]) -> Node {
+  proved require is_history(saved, roster.room_count)
   claim result.applied() == saved
   claim result.id == id and result.roster == roster
   claim result.waiting.is_empty() and result.holds_nothing_ready()
@@ -126,8 +134,9 @@ pub fn Node.start(id: NodeId, roster: Roster, saved: [SharedOrder]) -> Node {
   // Nodes begin with different rooms, to spread their polls.
   next_room_to_poll = id % roster.room_count
   var node = Node { id, roster, board: Board(roster.room_count), next_room_to_poll }
-  for order in saved {
-    if not node.board.ledger.is_ready(order) { panic("orders are saved as they were applied") }
+  for at, order in saved {
+    invariant node.applied() == saved[..at]
+
     node.apply(order)
   }
 
@@ -140,6 +149,7 @@ pub fn Node.applied(self) -> [SharedOrder] { @board.ledger.orders }
 pub fn Node.issue(edit self, instruction: Instruction) -> Step {
   require @roster.is_room(@id)
   claim @applied() == (old self).applied() + result.applied
+  claim every sent in result.sends { sent.message.only_carries(@applied()) }
   claim result.applied.size >= 1 and result.applied[0].id.room == @id
   claim result.applied[0].trip == instruction.trip
     and result.applied[0].action == instruction.action
@@ -197,6 +207,7 @@ spec fn Node.rooms_ahead_of(self, room: Int) -> Int {
 pub fn Node.receive(edit self, from: NodeId, message: Message) -> Step {
   claim terminates
   claim @applied() == (old self).applied() + result.applied
+  claim every sent in result.sends { sent.message.only_carries(@applied()) }
   claim if message is :orders(orders) | :catch_up(orders, _)
       and orders.size > 0
       and (old @board).ledger.is_ready(orders[0]) {

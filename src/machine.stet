@@ -1,0 +1,120 @@
+// A node and its disk. Only this module can run the node, and it saves each step before anyone else
+// sees it, so nothing can be sent or reported that a crash would make the node forget.
+import random
+import ./clash { Clash }
+import ./ledger { is_history }
+import ./node { Message, Node, NodeId, Roster, Step, clashes_to_report }
+import ./order { Instruction, SharedOrder }
+
+pub type Input = poll_timer | message(from: NodeId, Message) | instruction(Instruction)
+
+// What a machine did. All of `step.applied` is already on its disk.
+pub data Outcome {
+  step: Step = Step {},
+  clashes: List<Clash> = [],  // It hasn't reported these before.
+  // If it crashed while saving, this is how many orders it lost.
+  unsaved: Size? = none,
+}
+
+pub type Machine {
+  pub readonly id: NodeId,
+  pub readonly roster: Roster,
+  pub readonly node: Node?,                   // This is none while the machine is down.
+  pub readonly disk: List<SharedOrder> = [],  // Only this survives a crash.
+  will_crash_on_save: Bool = false,
+  // The clashes that its controllers have been told of, which a crash can't take back.
+  reported: ProofOnly<List<Clash>> = proof_only([]),
+  reported_count: Size = 0,
+}
+  // Through any crashes, no order takes effect early or twice, and none is lost once it has.
+  claim is_history(@disk, @roster.room_count)
+  claim every method { (old @disk).is_prefix_of(@disk) }
+  claim every method { @id == old @id and @roster == old @roster }
+
+  // A running node has applied exactly what's on its disk, and has reported all its clashes.
+  claim if @node is some(node) {
+    node.id == @id
+      and node.roster == @roster
+      and node.applied() == @disk
+      and node.holds_nothing_ready()
+      and node.clashes == @reported
+  }
+
+  // No clash is reported twice, and a restart will find those that were reported first.
+  claim @reported.all_distinct(found => found) and @reported.size == @reported_count
+  claim @reported.is_prefix_of(clashes_to_report(@roster.is_room(@id), @disk))
+
+pub fn Machine.new(id: NodeId, roster: Roster) -> Machine {
+  claim result.id == id and result.roster == roster
+  claim result.node is not none and result.disk.is_empty()
+
+  Machine { id, roster, node: Node.start(id, roster, []) }
+}
+
+// Runs the node for one step, and saves it. An order takes effect at the moment that it's saved.
+// `luck` decides how much of a save is kept, if the machine crashes during it.
+pub fn Machine.handle(edit self, input: Input, edit luck: random.Rng) -> Outcome {
+  claim @disk == old @disk + result.step.applied
+  claim @reported == old @reported + result.clashes
+  claim every sent in result.step.sends { sent.message.only_carries(@disk) }
+
+  // It only goes down if it was set to, and a machine that's down says nothing.
+  claim if old @node is not none and not old @will_crash_on_save { @node is not none }
+  claim if @node is none { result.step.sends.is_empty() and result.clashes.is_empty() }
+
+  edit node = @node else return Outcome {}
+  step = match input {
+    :poll_timer => node.poll()
+    :message(from, message) => node.receive(from, message)
+    :instruction(instruction) => node.issue(instruction)
+  }
+
+  if @will_crash_on_save and not step.applied.is_empty() {
+    // Anything from none of the orders to all of them reaches the disk, and nothing is sent.
+    saved = step.applied[..luck.between(0, step.applied.size)]
+    proof ledger.a_history_can_be_cut(@disk + saved, node.applied(), @roster.room_count)
+    proof clash.later_orders_only_add_clashes(@disk, @disk + saved)
+    proof prefix_on(
+      @reported,
+      clashes_to_report(@roster.is_room(@id), @disk),
+      clashes_to_report(@roster.is_room(@id), @disk + saved),
+    )
+    @disk.extend(saved)
+    @node = none
+    @will_crash_on_save = false
+    return Outcome { step: Step { applied: copy saved }, unsaved: step.applied.size - saved.size }
+  }
+
+  @disk.extend(step.applied)
+  clashes = copy node.clashes[@reported_count..]
+  @reported_count = node.clashes.size
+  @reported = proof_only(@reported + clashes)
+  Outcome { step, clashes }
+}
+
+pub fn Machine.crash(edit self) {
+  claim @node is none and @disk == old @disk and @reported == old @reported
+
+  @node = none
+  @will_crash_on_save = false
+}
+
+pub fn Machine.crash_on_next_save(edit self) {
+  claim @disk == old @disk and @reported == old @reported
+
+  @will_crash_on_save = true
+}
+
+// Starts the node again from the disk. Returns the clashes that it saved but hadn't yet reported.
+pub fn Machine.restart(edit self) -> List<Clash> {
+  claim @node is not none and @disk == old @disk
+  claim @reported == old @reported + result
+
+  @crash()
+  node = Node.start(@id, @roster, @disk)
+  clashes = copy node.clashes[@reported_count..]
+  @reported_count = node.clashes.size
+  @reported = proof_only(@reported + clashes)
+  @node = node
+  clashes
+}
