@@ -1,6 +1,7 @@
 // Plays a scenario. This is the nodes' host: it gives each a machine, a timer and the radio.
 import random
 import ./clash { Clash }
+import ./ledger { are_same_orders }
 import ./machine { Input, Machine, Outcome }
 import ./node { NodeId, Roster, poll_interval }
 import ./radio { Packet, Radio }
@@ -23,6 +24,9 @@ pub type Cluster {
   round_start: Duration,
   next_poller: NodeId = 0,
 }
+  claim @machines.size == @roster.node_count
+  claim every id, machine in @machines { machine.id == id and machine.roster == @roster }
+
   // Nothing that a machine has saved is ever lost.
   claim every method {
     @machines.size == old @machines.size
@@ -32,6 +36,7 @@ pub type Cluster {
 // Plays every event, and then runs on until the nodes have caught up or it's plain that they won't.
 // The same scenario always gives the same run.
 pub fn play(scenario: Scenario) -> Cluster {
+  claim result.is_caught_up() or result.now > result.last_progress + patience
   claim never uses Radio.send except [Cluster.send]
   claim never uses Machine.new except [Cluster.new]
 
@@ -61,11 +66,22 @@ fn Cluster.new(scenario: Scenario) -> Cluster {
 
 // Whether every running node has the same orders as each running room that it can reach.
 pub fn Cluster.is_caught_up(self) -> Bool {
+  claim result == every room in 0..@roster.room_count {
+    every id in 0..@machines.size { not @are_out_of_step(room, id) }
+  }
+
   for room in 0..@roster.room_count {
+    invariant every earlier in 0..room {
+      every id in 0..@machines.size { not @are_out_of_step(earlier, id) }
+    }
+
     room_node = @machines[room].node else continue
     clock = room_node.board.ledger.clock()
     for id, machine in @machines {
+      invariant every earlier in 0..id { not @are_out_of_step(room, earlier) }
+
       node = machine.node else continue
+      proof ledger.same_clock_same_orders(room_node.board.ledger, node.board.ledger)
       if @radio.connects(room, id) and node.board.ledger.clock() != clock { return false }
     }
   }
@@ -73,7 +89,17 @@ pub fn Cluster.is_caught_up(self) -> Bool {
   true
 }
 
+// Two machines are running and can reach each other, but have saved different orders.
+pub spec fn Cluster.are_out_of_step(self, a: NodeId, b: NodeId) -> Bool {
+  @machines[a].node is not none
+    and @machines[b].node is not none
+    and @radio.connects(a, b)
+    and not are_same_orders(@machines[a].disk, @machines[b].disk)
+}
+
 fn Cluster.settle(edit self) {
+  claim @is_caught_up() or @now > @last_progress + patience
+
   last_event = @now
   while not @is_caught_up() or @radio.is_carrying_orders() {
     // A poll, its answer and a hand-back make three messages.

@@ -148,3 +148,17 @@ test "a run gives up on a radio that loses everything" {
   cluster = play(script.parse("rooms north\nbuses bus12\nloss 100%\n08:00 north cancel 7A"))
   expect not cluster.is_caught_up()
 }
+
+test "a bus that's back in range polls the one room that's left, within 30 seconds a room" {
+  rooms = ["a", "b", "c", "d"]
+  (left, bus) = (each(0..4), each(0..3))
+  var text = "rooms a b c d\nbuses bus0 bus1 bus2\nloss 0%\ndelay 0s to 0s\n"
+  text.add("08:00 bus{bus} out-of-range\n08:00 {rooms[left]} cancel 7A\n08:10 bus{bus} in-range\n")
+  for room, name in rooms {
+    if room != left { text.add("08:05 {name} crash\n") }
+  }
+
+  cluster = play(script.parse(text))
+  expect cluster.history(4 + bus) == [(left, 1)]
+  expect 8h + 10m <= cluster.last_progress < 8h + 12m
+}

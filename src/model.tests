@@ -12,6 +12,7 @@ type Model {
   given: Map<OrderId, Given> = Map(),
   applied: List<Set<OrderId>>,              // for each node
   reported: List<Set<(OrderId, OrderId)>>,  // for each node, as (winner, loser)
+  down: Set<NodeId> = Set(),
 }
 
 // Replays a timeline, and checks each order as it's applied.
@@ -44,6 +45,9 @@ fn Model.of(cluster: Cluster) -> Model {
         expect not model.reported[entry.node].has(pair)
         model.reported[entry.node].add(pair)
       }
+      :crashed_on_save(_) => model.down.add(entry.node)
+      :changed(change) if change is :crash => model.down.add(entry.node)
+      :changed(change) if change is :restart => _ = model.down.swap_remove(entry.node)
       else => {}
     }
   }
@@ -82,10 +86,43 @@ fn Model.clashes(self, node: NodeId) -> Set<(OrderId, OrderId)> {
   pairs
 }
 
+// Whether the script leaves two nodes able to reach each other. The last word on each thing counts.
+fn ends_connected(scenario: Scenario, a: NodeId, b: NodeId) -> Bool {
+  is_out_of_range = [a, b].any(node => {
+    last = scenario.events.last_where(event => {
+      event.node == node and event.change is :out_of_range | :in_range
+    })
+
+    last?.change == :out_of_range
+  })
+
+  last_link = scenario.events.last_where(event => {
+    event.change is :link(to, _) and ((event.node, to) == (a, b) or (event.node, to) == (b, a))
+  })
+
+  not is_out_of_range and last_link?.change is not some(:link(_, :cut))
+}
+
+// Every running node has what each running room within its reach has. This doesn't ask the cluster
+// or its radio, since a run that stopped too soon would think that it had caught up.
+fn expect_caught_up(scenario: Scenario, model: Model) {
+  for room in 0..scenario.rooms.size {
+    for node, applied in model.applied {
+      are_running = not model.down.has(room) and not model.down.has(node)
+      if are_running and ends_connected(scenario, room, node) {
+        expect applied == model.applied[room]
+      }
+    }
+  }
+}
+
 // Checks every rule that holds even if some nodes are left down or cut off.
 fn expect_safe(scenario: Scenario, cluster: Cluster, model: Model) {
   trips = Set.of(model.given.values().map(given => given.trip))
   for id, machine in cluster.machines {
+    expect Set.of(machine.disk.map(order => order.id)) == model.applied[id]
+    expect (machine.node is none) == model.down.has(id)
+    expect model.clashes(id).has_all(model.reported[id])
     node = machine.node else continue
     expect node.applied() == machine.disk[..]
     for trip in trips {
@@ -186,7 +223,9 @@ test "whatever goes wrong, each node does as the model says" (
 ) {
   scenario = scenario_of(moves, weather, seed)
   cluster = cluster.play(scenario)
-  expect_safe(scenario, cluster, Model.of(cluster))
+  model = Model.of(cluster)
+  expect_safe(scenario, cluster, model)
+  expect_caught_up(scenario, model)
   expect cluster.is_caught_up()
 }
 

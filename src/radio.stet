@@ -35,6 +35,7 @@ pub type Radio {
   pub readonly traffic: Traffic = Traffic {},
   pub readonly longest_delay: Duration = 0s,  // of any message so far
 }
+  claim @longest_delay >= 0s
 
 pub fn Radio.new(conditions: Conditions, rng: random.Rng) -> Radio { Radio { conditions, rng } }
 
