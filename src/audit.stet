@@ -1,12 +1,34 @@
 // Checks a finished run against the rules. It works out what each order depends on from what its
 // room had really applied, and not from vector clocks, so it doesn't share the nodes' mistakes.
+import ./board { Board }
+import ./cluster { Cluster }
 import ./node { NodeId }
-import ./order { OrderId, SharedOrder }
+import ./order { OrderId, RoomId, SharedOrder }
+import ./scenario { Scenario }
+
+// How a run left one node.
+pub data Ending {
+  history: [SharedOrder],  // the orders that took effect, oldest first
+  board: read Board?,      // This is none if the node is down.
+}
+
+pub data Findings { breaches: List<Breach>, is_caught_up: Bool }
 
 pub type Breach =
   | too_early(node: NodeId, order: OrderId, missing: OrderId)
   | twice(node: NodeId, order: OrderId)
   | never_issued(node: NodeId, order: OrderId)  // Its room has no record of it.
+
+pub fn endings(cluster: Cluster) -> List<Ending> {
+  cluster.machines.map(machine => Ending { history: machine.disk[..], board: machine.node?.board })
+}
+
+pub fn check(scenario: Scenario, endings: [Ending]) -> Findings {
+  Findings {
+    breaches: find_breaches(endings.map(ending => ending.history)),
+    is_caught_up: is_caught_up(scenario, endings),
+  }
+}
 
 // `histories` has the orders that took effect at each node, oldest first. Returns each node's first
 // breach, since the rest are likely to follow from it.
@@ -53,4 +75,45 @@ fn first_breach(
   }
 
   none
+}
+
+// How many orders a history has from each room. Unless an order was applied early or twice, nodes
+// with the same tally have the same orders.
+fn tally(history: [SharedOrder], room_count: Size) -> List<Size> {
+  var counts = List.filled(room_count, Size(0))
+  for order in history { counts[order.id.room] += 1 }
+  counts
+}
+
+// Whether every running node has the same orders as each running room that it can reach. This goes
+// by the script, and doesn't ask the cluster, which would say yes of a run that it stopped too
+// soon.
+fn is_caught_up(scenario: Scenario, endings: [Ending]) -> Bool {
+  var out_of_range = Set<NodeId>(), is_cut = Map<(NodeId, NodeId), Bool>()
+  for event in scenario.events {
+    match event.change {
+      :out_of_range => out_of_range.add(event.node)
+      :in_range => _ = out_of_range.swap_remove(event.node)
+      :link(to, link) => {
+        is_cut[(event.node, to)] = link is :cut
+        is_cut[(to, event.node)] = link is :cut
+      }
+      :issue(_) | :crash | :crash_on_save | :restart => {}
+    }
+  }
+
+  var on_air = List<(NodeId, List<Size>)>()
+  for node, ending in endings {
+    if ending.board is none or out_of_range.has(node) { continue }
+    on_air.push((node, tally(ending.history, scenario.rooms.size)))
+  }
+
+  for (room, rooms_orders) in on_air {
+    if room >= scenario.rooms.size { break }
+    for (node, orders) in on_air {
+      if orders != rooms_orders and is_cut.get((room, node)) != true { return false }
+    }
+  }
+
+  true
 }

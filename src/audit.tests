@@ -1,4 +1,5 @@
 import ./samples { order_from }
+import ./script
 
 fn detour() -> SharedOrder { order_from(0, [0, 0], :detour("Mill Street")) }
 
@@ -36,4 +37,39 @@ test "an order that its room forgot, or whose number it reused, is a breach" {
   forgotten = order_from(0, [1, 0])
   expect breaches([detour(), forgotten]) == [:never_issued(2, forgotten.id)]
   expect breaches([order_from(0, [0, 0], :cancel)]) == [:never_issued(2, detour().id)]
+}
+
+fn city(events: Str = "") -> Scenario { script.parse("rooms north south\nbuses bus12\n{events}") }
+
+// Whether the nodes count as caught up after these events, if only `behind` lacks the detour.
+fn is_excused(behind: NodeId, events: Str) -> Bool {
+  (board, orders) = (Board(2), [detour()])
+  ends = List.filled_by(3, node => Ending { history: orders[..Int(node != behind)], board })
+  is_caught_up(city(events), ends)
+}
+
+test is_excused {
+  2, ""                         => false
+  2, "08:00 bus12 out-of-range" => true
+  2, "08:00 bus12 out-of-range\n09:00 bus12 in-range" => false
+  2, "08:00 north out-of-range" => false
+  2, "08:00 north out-of-range\n08:00 south out-of-range" => true
+  2, "08:00 bus12 cut north"    => false
+  2, "08:00 bus12 cut north\n08:00 south cut bus12" => true
+  2, "08:00 bus12 cut north\n08:00 south cut bus12\n09:00 north mend bus12" => false
+  2, "08:00 bus12 cut north\n08:00 bus12 slow south by 9h" => false
+  1, "08:00 south cut north"    => false
+  1, "08:00 south cut north\n08:00 south cut bus12" => true
+}
+
+test "a node that's down needn't have caught up" {
+  (board, orders) = (Board(2), [detour()])
+  ahead = Ending { history: orders[..], board }
+  expect is_caught_up(city(), [ahead, ahead, Ending { history: [], board: none }])
+}
+
+test "having as many orders as a room isn't having the same ones" {
+  (board, orders) = (Board(2), [detour(), lift()])
+  (north, south) = (Ending { history: orders[..1], board }, Ending { history: orders[1..], board })
+  expect not is_caught_up(city(), [north, south, north])
 }

@@ -1,6 +1,6 @@
 // Puts a finished run into words.
 import unicode
-import ./audit { Breach }
+import ./audit { Breach, Findings }
 import ./clash { Clash }
 import ./cluster { Cluster }
 import ./node { NodeId }
@@ -13,17 +13,16 @@ pub type Report {
   scenario: read Scenario,
   cluster: read Cluster,
   orders: List<SharedOrder>,  // all that were issued
-  breaches: List<Breach>,
+  findings: Findings,
 }
 
 pub fn Report.new(scenario: Scenario, cluster: Cluster) -> Report {
   orders =
     cluster.timeline.filter_map(entry => if entry.what is :issued(order) { order } else { none })
-  breaches = audit.find_breaches(cluster.machines.map(machine => machine.disk[..]))
-  Report { scenario, cluster, orders, breaches }
+  Report { scenario, cluster, orders, findings: audit.check(scenario, audit.endings(cluster)) }
 }
 
-pub fn Report.passed(self) -> Bool { @breaches.is_empty() and @cluster.is_caught_up() }
+pub fn Report.passed(self) -> Bool { @findings.breaches.is_empty() and @findings.is_caught_up }
 
 pub fn Report.timeline_line(self, entry: Entry) -> Text {
   what = match entry.what {
@@ -121,10 +120,10 @@ fn Report.totals(self) -> Text {
 
 fn Report.verdict(self) -> Text {
   var text = ""
-  for breach in @breaches { text.add("FAILED: {@breach_text(breach)}.\n") }
-  if @breaches.is_empty() { text.add("OK: no order was applied early or twice.\n") }
+  for breach in @findings.breaches { text.add("FAILED: {@breach_text(breach)}.\n") }
+  if @findings.breaches.is_empty() { text.add("OK: no order was applied early or twice.\n") }
 
-  if not @cluster.is_caught_up() {
+  if not @findings.is_caught_up {
     text.add("FAILED: some nodes were still behind after a day with no progress.\n")
   } else if not @orders.is_empty() {
     everyone = @cluster.machines.all(machine => machine.disk.size == @orders.size)

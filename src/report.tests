@@ -7,7 +7,8 @@ test "a breach fails the run, and is named" {
     :twice(1, first),
     :never_issued(1, second),
   ]
-  report = Report { ..Report(scenario, played), breaches }
+  findings = Findings { breaches, is_caught_up: true }
+  report = Report { ..Report(scenario, played), findings }
   expect not report.passed()
   expect report.verdict().lines()[..3] == [
     "FAILED: bus12 applied north#2 before north#1.",
@@ -15,6 +16,16 @@ test "a breach fails the run, and is named" {
     "FAILED: bus12 applied north#2, which its room has no record of.",
   ]
   expect not report.verdict().contains("OK: no order")
+}
+
+test "a run fails if a bus is behind that the script left in range, whatever the cluster says" {
+  text = "rooms north\nbuses bus12\n08:00 bus12 out-of-range\n08:01 north cancel 7A\n"
+  stopped_early = cluster.play(script.parse(text))
+  expect stopped_early.is_caught_up()
+  scenario = script.parse(text + "09:00 bus12 in-range")
+  report = Report(scenario, stopped_early)
+  expect not report.passed()
+  expect report.verdict().contains("FAILED: some nodes were still behind")
 }
 
 test "there's no table of trips if no bus is running" {
