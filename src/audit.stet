@@ -17,17 +17,19 @@ pub data Findings { breaches: List<Breach>, is_caught_up: Bool }
 pub type Breach =
   | too_early(node: NodeId, order: OrderId, missing: OrderId)
   | twice(node: NodeId, order: OrderId)
-  | never_issued(node: NodeId, order: OrderId)  // Its room has no record of it.
+  | never_issued(node: NodeId, order: OrderId)          // Its room has no record of it.
+  | disagrees(node: NodeId, other: NodeId, trip: Text)  // They have the same orders.
 
 pub fn endings(cluster: Cluster) -> List<Ending> {
   cluster.machines.map(machine => Ending { history: machine.disk[..], board: machine.node?.board })
 }
 
 pub fn check(scenario: Scenario, endings: [Ending]) -> Findings {
-  Findings {
-    breaches: find_breaches(endings.map(ending => ending.history)),
-    is_caught_up: is_caught_up(scenario, endings),
-  }
+  var breaches = find_breaches(endings.map(ending => ending.history))
+
+  // The other rules only make sense if every order took effect once, and in its turn.
+  if breaches.is_empty() { breaches = find_disagreements(endings, scenario.rooms.size) }
+  Findings { breaches, is_caught_up: is_caught_up(scenario, endings) }
 }
 
 // `histories` has the orders that took effect at each node, oldest first. Returns each node's first
@@ -84,6 +86,33 @@ fn tally(history: [SharedOrder], room_count: Size) -> List<Size> {
   for order in history { counts[order.id.room] += 1 }
   counts
 }
+
+// Compares each running node with the first that has the same orders, on every trip that they name.
+fn find_disagreements(endings: [Ending], room_count: Size) -> List<Breach> {
+  var groups = Map<List<Size>, List<NodeId>>()
+  for node, ending in endings {
+    if ending.board is none { continue }
+    groups.get_or_insert(tally(ending.history, room_count), []).push(node)
+  }
+
+  var breaches = List<Breach>()
+  for _, nodes in groups {
+    first = endings[nodes[0]]
+    trips = Set.of(first.history.map(order => order.trip)).keys()
+    choices = trips.map(trip => first.follows(trip))
+    for node in nodes[1..] {
+      for at, trip in trips {
+        if endings[node].follows(trip) == choices[at] { continue }
+        breaches.push(:disagrees(node, nodes[0], trip))
+        break
+      }
+    }
+  }
+
+  breaches
+}
+
+fn Ending.follows(self, trip: Str) -> OrderId? { @board?.in_force(trip)?.id }
 
 // Whether every running node has the same orders as each running room that it can reach. This goes
 // by the script, and doesn't ask the cluster, which would say yes of a run that it stopped too

@@ -73,3 +73,28 @@ test "having as many orders as a room isn't having the same ones" {
   (north, south) = (Ending { history: orders[..1], board }, Ending { history: orders[1..], board })
   expect not is_caught_up(city(), [north, south, north])
 }
+
+fn board_with(orders: [SharedOrder]) -> Board {
+  var board = Board(2)
+  for order in orders { board.apply(order) }
+  board
+}
+
+test "nodes that have the same orders must follow the same one, whichever way round they came" {
+  (cancel, own_lift) = (order_from(0, [0, 0], trip: "9"), order_from(1, [0, 1], :lift))
+  road = order_from(1, [0, 0], :detour("Quay"))
+  (one_way, other_way) = ([cancel, road, own_lift], [road, own_lift, cancel])
+  (right, stale, blank) = (board_with(one_way), board_with([cancel, road]), board_with([cancel]))
+  north = Ending { history: one_way[..], board: right }
+  south = Ending { history: other_way[..], board: right }
+  expect check(city(), [north, south, south]).breaches == []
+  expect check(city(), [north, south, Ending { ..south, board: stale }]).breaches
+    == [:disagrees(2, 0, "7A")]
+  expect check(city(), [north, south, Ending { ..south, board: blank }]).breaches
+    == [:disagrees(2, 0, "7A")]
+
+  // A bus that's behind or down may differ.
+  expect check(city(), [north, south, Ending { history: one_way[..2], board: stale }]).breaches
+    == []
+  expect check(city(), [north, south, Ending { ..south, board: none }]).breaches == []
+}

@@ -141,6 +141,7 @@ fn Report.breach_text(self, breach: Breach) -> Text {
     :twice(node, order) => "{@scenario.name(node)} applied {@id_text(order)} twice"
     :never_issued(node, order) =>
       "{@scenario.name(node)} applied {@id_text(order)}, which its room has no record of"
+    :disagrees(node, other, trip) => "{@scenario.name(node)} has the same orders as {@scenario.name(other)}, but follows another for {trip}"
   }
 }
 

@@ -6,14 +6,16 @@ test "a breach fails the run, and is named" {
     :too_early(1, second, first),
     :twice(1, first),
     :never_issued(1, second),
+    :disagrees(1, 0, "7A"),
   ]
   findings = Findings { breaches, is_caught_up: true }
   report = Report { ..Report(scenario, played), findings }
   expect not report.passed()
-  expect report.verdict().lines()[..3] == [
+  expect report.verdict().lines()[..breaches.size] == [
     "FAILED: bus12 applied north#2 before north#1.",
     "FAILED: bus12 applied north#1 twice.",
     "FAILED: bus12 applied north#2, which its room has no record of.",
+    "FAILED: bus12 has the same orders as north, but follows another for 7A.",
   ]
   expect not report.verdict().contains("OK: no order")
 }
