@@ -8,9 +8,13 @@ import ./scenario { Scenario }
 
 // How a run left one node.
 pub data Ending {
-  history: [SharedOrder],  // the orders that took effect, oldest first
-  board: read Board?,      // This is none if the node is down.
+  history: [SharedOrder],     // the orders that took effect, oldest first
+  board: read Board?,         // This is none if the node is down.
+  reported: List<Pair> = [],  // the clashes that the timeline has it reporting
 }
+
+// Two orders, with the one whose room is listed first on the left.
+pub type Pair = (OrderId, OrderId)
 
 pub data Findings { breaches: List<Breach>, is_caught_up: Bool }
 
@@ -19,16 +23,34 @@ pub type Breach =
   | twice(node: NodeId, order: OrderId)
   | never_issued(node: NodeId, order: OrderId)          // Its room has no record of it.
   | disagrees(node: NodeId, other: NodeId, trip: Text)  // They have the same orders.
+  | unreported(room: RoomId, Pair)
+  | reported_twice(node: NodeId, Pair)
+  | false_report(node: NodeId, Pair)  // They don't clash, or it isn't a room that has both.
 
 pub fn endings(cluster: Cluster) -> List<Ending> {
-  cluster.machines.map(machine => Ending { history: machine.disk[..], board: machine.node?.board })
+  var ends = cluster.machines.map(machine => Ending {
+    history: machine.disk[..],
+    board: machine.node?.board,
+  })
+
+  for entry in cluster.timeline {
+    :reported(clash) = entry.what else continue
+    (a, b) = (clash.winner.id, clash.loser.id)
+    ends[entry.node].reported.push(if a.room <= b.room { (a, b) } else { (b, a) })
+  }
+
+  ends
 }
 
 pub fn check(scenario: Scenario, endings: [Ending]) -> Findings {
   var breaches = find_breaches(endings.map(ending => ending.history))
 
   // The other rules only make sense if every order took effect once, and in its turn.
-  if breaches.is_empty() { breaches = find_disagreements(endings, scenario.rooms.size) }
+  if breaches.is_empty() {
+    room_count = scenario.rooms.size
+    breaches = find_disagreements(endings, room_count) + find_misreports(endings, room_count)
+  }
+
   Findings { breaches, is_caught_up: is_caught_up(scenario, endings) }
 }
 
@@ -113,6 +135,96 @@ fn find_disagreements(endings: [Ending], room_count: Size) -> List<Breach> {
 }
 
 fn Ending.follows(self, trip: Str) -> OrderId? { @board?.in_force(trip)?.id }
+
+// Returns each node's first mistake in reporting clashes.
+fn find_misreports(endings: [Ending], room_count: Size) -> List<Breach> {
+  rooms = endings[..room_count].map(ending => RoomHistory(ending.history))
+  clashes = find_clashes(rooms)
+  var breaches = List<Breach>()
+  for node, ending in endings {
+    due = if node < room_count { clashes.filter(pair => rooms[node].has_both(pair)) } else { [] }
+    if first_misreport(node, ending, due) is some(breach) { breaches.push(breach) }
+  }
+
+  breaches
+}
+
+fn first_misreport(node: NodeId, ending: Ending, due: [Pair]) -> Breach? {
+  var was_reported = Map.of(due, pair => (pair, false))
+  for pair in ending.reported {
+    edit is_repeat = was_reported.get(pair) else return :false_report(node, pair)
+    if is_repeat { return :reported_twice(node, pair) }
+    is_repeat = true
+  }
+
+  // A room that crashed while saving reports the rest when it restarts.
+  if ending.board is none { return none }
+  for pair, is_done in was_reported {
+    if not is_done { return :unreported(node, pair) }
+  }
+
+  none
+}
+
+type RoomHistory { orders: [SharedOrder], positions: Map<OrderId, Size> }
+
+fn RoomHistory.new(orders: [SharedOrder]) -> RoomHistory {
+  var positions = Map<OrderId, Size>()
+  for at, order in orders { positions[order.id] = at }
+  RoomHistory { orders, positions }
+}
+
+fn RoomHistory.has_both(self, pair: Pair) -> Bool {
+  @positions.has(pair.0) and @positions.has(pair.1)
+}
+
+// Whether this room had `other` when it gave its own order.
+fn RoomHistory.knew_of(self, other: OrderId, own: OrderId) -> Bool {
+  @positions.get(other) is some(at) and at < @positions[own]
+}
+
+// Every two orders that differ about one trip, and whose rooms were unaware of each other.
+fn find_clashes(rooms: [RoomHistory]) -> List<Pair> {
+  var given = Map<Text, Map<RoomId, List<SharedOrder>>>()  // by trip, and then by room
+  for room, history in rooms {
+    for order in history.orders {
+      if order.id.room != room { continue }
+      given.get_or_insert(order.trip, Map()).get_or_insert(room, []).push(order)
+    }
+  }
+
+  var clashes = List<Pair>()
+  for _, by_room in given {
+    for a, ours in by_room {
+      for b, theirs in by_room {
+        if a < b {
+          clashes.append(clashes_between(rooms[a], ours, rooms[b], theirs))
+        }
+      }
+    }
+  }
+
+  clashes
+}
+
+// Two rooms' clashes over one trip. The other room's orders begin with those that ours knew of, and
+// end with those that knew of ours, so only the ones between need comparing.
+fn clashes_between(
+  us: RoomHistory,
+  ours: [SharedOrder],
+  them: RoomHistory,
+  theirs: [SharedOrder],
+) -> List<Pair> {
+  var clashes = List<Pair>()
+  for order in ours {
+    for other in theirs[theirs.partition_point(other => us.knew_of(other.id, order.id))..] {
+      if them.knew_of(order.id, other.id) { break }
+      if other.action != order.action { clashes.push((order.id, other.id)) }
+    }
+  }
+
+  clashes
+}
 
 // Whether every running node has the same orders as each running room that it can reach. This goes
 // by the script, and doesn't ask the cluster, which would say yes of a run that it stopped too

@@ -98,3 +98,47 @@ test "nodes that have the same orders must follow the same one, whichever way ro
     == []
   expect check(city(), [north, south, Ending { ..south, board: none }]).breaches == []
 }
+
+// Audits a run in which each room gave an order unaware of the other's. North reported them once.
+fn misreports(souths_order: SharedOrder, south: [Pair], bus: [Pair] = []) -> List<Breach> {
+  (one_way, other_way) = ([detour(), souths_order], [souths_order, detour()])
+  board = board_with(one_way)
+  check(city(), [
+    Ending { history: one_way[..], board, reported: [clash()] },
+    Ending { history: other_way[..], board, reported: copy south },
+    Ending { history: one_way[..], board, reported: copy bus },
+  ]).breaches
+}
+
+fn clash() -> Pair { (detour().id, lift().id) }
+
+test "each room has to report a clash once, and a bus never" {
+  expect misreports(lift(), [clash()]) == []
+  expect misreports(lift(), []) == [:unreported(1, clash())]
+  expect misreports(lift(), [clash(), clash()]) == [:reported_twice(1, clash())]
+  expect misreports(lift(), [clash()], [clash()]) == [:false_report(2, clash())]
+}
+
+test "it's a breach to report orders that agree, or are for different trips" {
+  harmless = each(order_from(1, [0, 0], :detour("Mill Street")), order_from(1, [0, 0], trip: "9"))
+  expect misreports(harmless, []) == [:false_report(0, clash())]
+}
+
+test "it's a breach to report an order that its room knew of, whatever the clocks say" {
+  orders = [detour(), lift()]
+  board = board_with(orders)
+  quiet = Ending { history: orders[..], board }
+  expect check(city(), [quiet, quiet, quiet]).breaches == []
+  expect check(city(), [Ending { ..quiet, reported: [clash()] }, quiet, quiet]).breaches
+    == [:false_report(0, clash())]
+}
+
+test "a room owes no report while it's down, or lacks one of the orders" {
+  orders = [detour(), lift()]
+  board = board_with([lift()])
+  down = Ending { history: orders[..], board: none }
+  unaware = Ending { history: orders[1..], board }
+  expect check(city(), [down, unaware, unaware]).breaches == []
+  expect check(city(), [down, Ending { ..unaware, reported: [clash()] }, unaware]).breaches
+    == [:false_report(1, clash())]
+}

@@ -162,3 +162,18 @@ test "a bus that's back in range polls the one room that's left, within 30 secon
   expect cluster.history(4 + bus) == [(left, 1)]
   expect 8h + 10m <= cluster.last_progress < 8h + 12m
 }
+
+test "a clash that only the buses have heard is reported once a room is back" {
+  events = """
+    loss 0%
+    delay 1s to 1s
+    08:00:00 north cancel 7A
+    08:00:00 south detour 7A via Mill Street
+    08:00:00 north crash
+    08:00:00 south crash
+    """
+  unheard = played(events, 1)
+  expect unheard.follows(bus12) == :cancel and unheard.follows(bus14) == :cancel
+  expect unheard.reports(north) == 0 and unheard.reports(south) == 0
+  expect played(events + "\n12:00 south restart", 1).reports(south) == 1
+}

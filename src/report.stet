@@ -1,6 +1,6 @@
 // Puts a finished run into words.
 import unicode
-import ./audit { Breach, Findings }
+import ./audit { Breach, Findings, Pair }
 import ./clash { Clash }
 import ./cluster { Cluster }
 import ./node { NodeId }
@@ -142,12 +142,20 @@ fn Report.breach_text(self, breach: Breach) -> Text {
     :never_issued(node, order) =>
       "{@scenario.name(node)} applied {@id_text(order)}, which its room has no record of"
     :disagrees(node, other, trip) => "{@scenario.name(node)} has the same orders as {@scenario.name(other)}, but follows another for {trip}"
+    :unreported(room, pair) =>
+      "{@scenario.name(room)} didn't report the clash of {@pair_text(pair)}"
+    :reported_twice(node, pair) =>
+      "{@scenario.name(node)} reported the clash of {@pair_text(pair)} twice"
+    :false_report(node, pair) =>
+      "{@scenario.name(node)} wrongly reported a clash of {@pair_text(pair)}"
   }
 }
 
 fn Report.clash_text(self, clash: Clash) -> Text {
   "{@order_text(clash.winner)} beats {@order_text(clash.loser)}"
 }
+
+fn Report.pair_text(self, pair: Pair) -> Text { "{@id_text(pair.0)} and {@id_text(pair.1)}" }
 
 fn Report.order_text(self, order: Order) -> Text {
   "{@id_text(order.id)} ({instruction_text(order.trip, order.action)})"

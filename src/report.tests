@@ -7,6 +7,9 @@ test "a breach fails the run, and is named" {
     :twice(1, first),
     :never_issued(1, second),
     :disagrees(1, 0, "7A"),
+    :unreported(0, (first, second)),
+    :reported_twice(0, (first, second)),
+    :false_report(1, (first, second)),
   ]
   findings = Findings { breaches, is_caught_up: true }
   report = Report { ..Report(scenario, played), findings }
@@ -16,6 +19,9 @@ test "a breach fails the run, and is named" {
     "FAILED: bus12 applied north#1 twice.",
     "FAILED: bus12 applied north#2, which its room has no record of.",
     "FAILED: bus12 has the same orders as north, but follows another for 7A.",
+    "FAILED: north didn't report the clash of north#1 and north#2.",
+    "FAILED: north reported the clash of north#1 and north#2 twice.",
+    "FAILED: bus12 wrongly reported a clash of north#1 and north#2.",
   ]
   expect not report.verdict().contains("OK: no order")
 }
