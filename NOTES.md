@@ -1,6 +1,9 @@
 # Notes
 
 ## Open questions
+- **Who reports a clash that no room has heard both sides of?** Only rooms report. So if two rooms
+  give clashing orders and then stay down or out of reach, the buses agree on one, but the clash
+  isn't reported until some room has both. We assume that's fine, and a run that ends so passes.
 - **Which of two clashing orders should win?** The spec leaves it to us. The one that runs less of
   the trip wins: a cancellation, then a short turn, then a detour, then a lift. The thinking is that
   a room which stops a bus may know of a danger that the other doesn't. So a lift only ends the
@@ -15,7 +18,7 @@
 3. An order that was lifted or replaced never comes back.
 4. After an outage or a restart, a bus catches up on everything that it missed.
 5. Buses that have the same orders follow the same one for each trip, however those arrived.
-6. Every clash is reported, and nothing else is reported as one.
+6. Every clash is reported, and nothing else is reported as one. (See the first open question.)
 
 ## Other rules
 - Every bus applies every order, for all trips, since an order can depend on one for another trip.

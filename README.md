@@ -55,32 +55,56 @@ An event is a time (`HH:MM` or `HH:MM:SS`, up to `999:59:59`), a node, and one o
 - **Dependencies.** Each order carries a vector clock: how many orders from each room its own room
   had applied. A node holds an order until it has that many itself (src/ledger.stet).
 - **Crashes.** An order takes effect when it's saved, and nothing is sent before then. A restart
-  replays what was saved (src/node.stet).
+  replays what was saved (src/machine.stet).
 - **Catching up.** Every 30 seconds, each node sends its clock to the next room in turn, and the two
   exchange what the other lacks. So an order spreads even if its room is gone.
 - **Clashes.** An order replaces those that its room knew of for that trip. If several are left, a
   cancellation beats a short turn, which beats a detour, which beats a lift, and then the room that's
   listed first wins (src/board.stet). Every room reports every clash (src/clash.stet).
 
-src/radio.stet and src/cluster.stet are the simulation. It keeps the whole run in memory: a day with
-8 rooms, 1,000 buses and 5,000 orders takes about 7 seconds and 800 MB.
+src/radio.stet, src/machine.stet and src/cluster.stet are the simulation. It keeps the whole run in
+memory: a day with 8 rooms, 1,000 buses and 5,000 orders takes about 8 seconds and 800 MB.
 
 ## What's proved, and what isn't
-**Proved** of a node, for any messages in any order:
+**Proved of a node,** for any messages in any order:
 - A new order depends on all that its room had issued or applied, and on nothing else.
-- A node never applies an order before those it depends on, and never applies one twice. A restarted
-  node has applied exactly what it's given as saved.
+- A node never applies an order before those it depends on, and never applies one twice.
+- It only applies orders that it issued, was sent or had saved. It drops none that it's sent, unless
+  it crashes, and it applies a held order in the same step as the last one that that depends on.
 - A trip never follows an order once the node has applied one that lifted or replaced it.
 - Two nodes that have applied the same orders follow the same one for each trip.
 - A trip stays canceled until a room that knew of the cancellation gives it another order.
-- A room's list of clashes has every clash among the orders that it has applied, and nothing else.
-- If a node polls another that has orders it lacks, and the answer is the next thing that it hears,
-  it applies at least one more order.
+- A room's list of clashes has every clash among the orders that it has applied, once, and nothing
+  else. A restart finds the same list.
 
-**Checked on every run,** by an audit that doesn't use the vector clocks: no node applied an order
-early, twice, or without its room having saved it. Each run also checks that the nodes caught up.
+**Proved of catching up,** between a node and one room (src/catching_up.stet):
+- A node that polls as many times as there are rooms has polled every other room, whatever it hears
+  meanwhile. A restart begins the turns again.
+- If it lacks N of the room's orders, it has them all once N of its polls and their replies have got
+  through. Likewise it hands the room the orders that the room lacks. That holds whatever else they
+  hear, and whatever polls are lost or nodes restarted between those that get through.
 
-**Only tested:** that polling brings every node all the way up to date, that the simulation saves
-before it sends, that each clash is printed once, the ranking of the other kinds of order, and the
-radio, scripts and report. Generated runs with crashes and outages are compared with a slow model
-that's written from the spec (src/model.tests).
+**Proved of the simulation,** through any crashes and restarts (src/machine.stet, src/cluster.stet):
+- A running node has applied exactly the orders on its disk. A disk never loses an order, and never
+  has one early or twice, so a node can always be restarted from it.
+- No order is sent until its sender has saved it.
+- A running room has reported every clash among its orders, and no room reports one twice.
+- A run only stops once each running node has the same orders as each running room that the radio
+  says it can reach, or after more than a day with no progress.
+
+**Where the proofs stop.** They cover calls that return, so they don't rule out a panic or running
+out of memory. They don't show that polls ever get through, or put the pairs together into a whole
+cluster that catches up. Catching up compares orders by room and number, and that no two orders
+share those is left to the audit. So is copying each report of a clash into the timeline.
+
+**Checked on every run,** by an audit that uses neither the vector clocks nor the cluster's own test
+for stopping (src/audit.stet). A breach fails the run.
+- No node applied an order early, twice, or without its room having saved it.
+- Running nodes that end with the same orders follow the same one for each trip.
+- Each running room reported every clash among its orders, and no node reported one twice or wrongly.
+- Each running node ends with the same orders as each running room that the script leaves in reach.
+
+**Only tested:** that the simulation passes each message and 30-second tick to its node, that a new
+order is sent to everyone at once, which order wins a clash (but for a cancellation), and the radio,
+scripts, report and the audit itself. Generated runs with crashes and outages are compared with a
+slow model that's written from the spec, and judges catching up for itself (src/model.tests).
