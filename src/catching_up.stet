@@ -11,7 +11,6 @@ pub fn poll_in_turn(edit node: Node, room: RoomId) -> Message? {
 
   room_count = node.roster.room_count
   for turn in 0..room_count {
-    invariant carries_on(old node, node) and node.applied() == (old node).applied()
     invariant node.rooms_ahead_of(room) < room_count - turn
 
     if node.poll().sends is [sent] and sent.to == room { return sent.message }

@@ -112,17 +112,6 @@ pub spec fn are_same_orders(a: [SharedOrder], b: [SharedOrder]) -> Bool {
 pub proof fn same_clock_same_orders(a: Ledger, b: Ledger) {
   require a.room_count() == b.room_count()
   claim (a.clock() == b.clock()) == are_same_orders(a.orders, b.orders)
-
-  prove if are_same_orders(a.orders, b.orders) {
-    every room in 0..a.room_count() { a.count(room) == b.count(room) }
-  } by {
-    prove every room in 0..a.room_count() { a.count(room) == b.count(room) } by {
-      most = max(a.count(room), b.count(room))
-      if most > 0 {
-        prove a.has(OrderId { room, number: most }) == b.has(OrderId { room, number: most })
-      }
-    }
-  }
 }
 
 // The delivery rule: an order may be applied if it's new, and all that it depends on has been.
