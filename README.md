@@ -70,7 +70,7 @@ memory: a day with 8 rooms, 1,000 buses and 5,000 orders takes about 8 seconds a
 - A new order depends on all that its room had issued or applied, and on nothing else.
 - A node never applies an order before those it depends on, and never applies one twice.
 - It only applies orders that it issued, was sent or had saved. It drops none that it's sent, unless
-  it crashes, and it applies a held order in the same step as the last one that that depends on.
+  it crashes, and it applies a held order as soon as it has all that the order depends on.
 - A trip never follows an order once the node has applied one that lifted or replaced it.
 - Two nodes that have applied the same orders follow the same one for each trip.
 - A trip stays canceled until a room that knew of the cancellation gives it another order.
@@ -80,9 +80,9 @@ memory: a day with 8 rooms, 1,000 buses and 5,000 orders takes about 8 seconds a
 **Proved of catching up,** between a node and one room (src/catching_up.stet):
 - A node that polls as many times as there are rooms has polled every other room, whatever it hears
   meanwhile. A restart begins the turns again.
-- If it lacks N of the room's orders, it has them all once N of its polls and their replies have got
-  through. Likewise it hands the room the orders that the room lacks. That holds whatever else they
-  hear, and whatever polls are lost or nodes restarted between those that get through.
+- If it lacks N of the room's orders, it has them all once N polls of that room and their replies
+  have got through. Likewise it hands the room the orders that the room lacks. That holds whatever
+  else they hear, and whatever polls are lost or nodes restarted between those that get through.
 
 **Proved of the simulation,** through any crashes and restarts (src/machine.stet, src/cluster.stet):
 - A running node has applied exactly the orders on its disk. A disk never loses an order, and never
@@ -94,8 +94,8 @@ memory: a day with 8 rooms, 1,000 buses and 5,000 orders takes about 8 seconds a
 
 **Where the proofs stop.** They cover calls that return, so they don't rule out a panic or running
 out of memory. They don't show that polls ever get through, or put the pairs together into a whole
-cluster that catches up. Catching up compares orders by room and number, and that no two orders
-share those is left to the audit. So is copying each report of a clash into the timeline.
+cluster that catches up. Nodes tell orders apart by room and number, and that no two orders share
+those is left to the audit. So is copying each report of a clash into the timeline.
 
 **Checked on every run,** by an audit that uses neither the vector clocks nor the cluster's own test
 for stopping (src/audit.stet). A breach fails the run.

@@ -178,6 +178,7 @@ pub fn Node.issue(edit self, instruction: Instruction) -> Step {
 // a node can't tell that it has been out of range, so it's this that makes up for every loss.
 pub fn Node.poll(edit self) -> Step {
   claim @applied() == (old self).applied() and result.applied.is_empty()
+  claim identical(@waiting, old @waiting)
   claim result.sends.size <= 1
   claim every sent in result.sends {
     @roster.is_room(sent.to) and sent.to != @id and sent.message == :poll(@board.ledger.clock())
