@@ -58,6 +58,13 @@ pub fn Machine.handle(edit self, input: Input, edit luck: random.Rng) -> Outcome
   claim @reported == old @reported + result.clashes
   claim every sent in result.step.sends { sent.message.only_carries(@disk) }
 
+  // The node does get the orders in a message.
+  claim if input is :message(_, message) and @node is some(node) {
+    every order: SharedOrder {
+      if message.carries(order) { node.has_heard(order.id) }
+    }
+  }
+
   // It only goes down if it was set to, and a machine that's down says nothing.
   claim if old @node is not none and not old @will_crash_on_save { @node is not none }
   claim if @node is none { result.step.sends.is_empty() and result.clashes.is_empty() }
