@@ -60,6 +60,27 @@ test "a clash is listed, and every bus follows its winner" with scenarios {
   })
 }
 
+test "a clash is listed even if neither room hears the other's order" with scenarios {
+  silenced = each("crash", "out-of-range")
+  with_tool(() => {
+    result = run_events("""
+      08:00 north cancel 7A
+      08:00 south detour 7A via Mill Street
+      08:00 north {silenced}
+      08:00 south {silenced}
+      """)
+    expect result.exit_code == 0
+    expect result.stdout.starts_with("""
+      Trip  Buses   Following
+      7A    2 of 2  north#1 (cancel 7A)
+
+      Clash at  Reported by  Orders
+      -         no room yet  north#1 (cancel 7A) beats south#1 (detour 7A via Mill Street)
+
+      """)
+  })
+}
+
 test "a bus catches up from another room after an outage and a crash" with scenarios {
   with_tool(() => {
     result = run_command("run outage --timeline")
