@@ -5,7 +5,9 @@ import ./cluster { Cluster }
 import ./node { NodeId }
 import ./order { Action, Instruction, OrderId }
 import ./radio { Conditions }
+import ./report { Report }
 import ./scenario { Change, Event, Scenario }
+import ./script { instruction_text }
 
 data Given { room: NodeId, trip: Text, action: Action, depends_on: Set<OrderId> }
 
@@ -72,10 +74,12 @@ fn Model.follows(self, node: NodeId, trip: Str) -> OrderId? {
   latest.min_by(id => @given[id].rank())
 }
 
-fn Model.clashes(self, node: NodeId) -> Set<(OrderId, OrderId)> {
+fn Model.clashes(self, node: NodeId) -> Set<(OrderId, OrderId)> { @clashes_among(@applied[node]) }
+
+fn Model.clashes_among(self, orders: Set<OrderId>) -> Set<(OrderId, OrderId)> {
   var pairs = Set<(OrderId, OrderId)>()
-  for winner in @applied[node] {
-    for loser in @applied[node] {
+  for winner in orders {
+    for loser in orders {
       (a, b) = (@given[winner], @given[loser])
       unaware = not a.depends_on.has(loser) and not b.depends_on.has(winner)
       if unaware and a.trip == b.trip and a.action != b.action and a.rank() < b.rank() {
@@ -117,6 +121,75 @@ fn expect_caught_up(scenario: Scenario, model: Model) {
   }
 }
 
+fn Model.order_text(self, scenario: Scenario, id: OrderId) -> Text {
+  given = @given[id]
+  "{scenario.rooms[given.room]}#{id.number} ({instruction_text(given.trip, given.action)})"
+}
+
+// The cells of the summary's table that has this heading, or no rows if it isn't there.
+fn table_rows(summary: Str, heading: Str) -> List<List<Text>> {
+  section = summary.split_text("\n\n").first_where(part => part.starts_with(heading)) else return []
+  section.lines()[1..].map(line => {
+    line.split_text("  ").filter_map(cell => if cell.is_blank() { none } else { Text(cell.trim()) })
+  })
+}
+
+// The user is told what each running bus follows.
+fn expect_trips_listed(scenario: Scenario, model: Model, summary: Str) {
+  var followers = Map<(Text, Text), Int>()
+  for trip in Set.of(model.given.values().map(given => given.trip)) {
+    for bus in scenario.rooms.size..model.applied.size {
+      if model.down.has(bus) { continue }
+      choice = model.follows(bus, trip).map(id => model.order_text(scenario, id))
+      followers.increment((trip, choice else "no order yet"))
+    }
+  }
+
+  var rows = List<List<Text>>()
+  for (trip, choice), count in followers {
+    rows.push([trip, "{count} of {scenario.buses.size}", choice])
+  }
+
+  expect table_rows(summary, "Trip").sorted() == rows.sorted()
+}
+
+// The user is told of every clash among all the orders that were given, whoever has heard them.
+fn expect_clashes_listed(scenario: Scenario, model: Model, summary: Str) {
+  var expected = List<(Text, List<Text>)>()
+  for (winner, loser) in model.clashes_among(Set.of(model.given.keys())) {
+    var reporters = List<Text>()
+    for room, name in scenario.rooms {
+      if model.reported[room].has((winner, loser)) { reporters.push(name) }
+    }
+
+    if reporters.is_empty() { reporters.push("no room yet") }
+    orders = "{model.order_text(scenario, winner)} beats {model.order_text(scenario, loser)}"
+    expected.push((orders, reporters.sorted()))
+  }
+
+  listed = table_rows(summary, "Clash at").map(row => {
+    (row[2], row[1].split_text(", ").map(name => Text(name)).sorted())
+  })
+
+  expect listed.sorted() == expected.sorted()
+}
+
+// The user is told of each node that's down or lacks an order.
+fn expect_laggards_listed(scenario: Scenario, model: Model, summary: Str) {
+  total = model.given.size
+  for node, applied in model.applied {
+    line = summary.lines().first_where(line => line.starts_with("{scenario.name(node)} is "))
+    expect (line is not none) == (model.down.has(node) or applied.size < total)
+    if line is some(text) {
+      expect text.contains(" is down, ") == model.down.has(node)
+      expect text.contains(" has {applied.size} of {total} ")
+    }
+  }
+
+  expect summary.contains("every node had every order")
+    == (total > 0 and model.applied.all(applied => applied.size == total))
+}
+
 // Checks every rule that holds even if some nodes are left down or cut off.
 fn expect_safe(scenario: Scenario, cluster: Cluster, model: Model) {
   expect audit.check(scenario, audit.endings(cluster))
@@ -134,6 +207,11 @@ fn expect_safe(scenario: Scenario, cluster: Cluster, model: Model) {
 
     expect model.reported[id] == if id < scenario.rooms.size { model.clashes(id) } else { Set() }
   }
+
+  summary = Report(scenario, cluster).summary()
+  expect_trips_listed(scenario, model, summary)
+  expect_clashes_listed(scenario, model, summary)
+  expect_laggards_listed(scenario, model, summary)
 }
 
 // Plays a scenario that ends with every node running and in reach, and checks every rule.
