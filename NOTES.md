@@ -1,9 +1,11 @@
 # Notes
 
 ## Open questions
-- **Who reports a clash that no room has heard both sides of?** Only rooms report. So if two rooms
-  give clashing orders and then stay down or out of reach, the buses agree on one, but the clash
-  isn't reported until some room has both. We assume that's fine, and a run that ends so passes.
+- **Who reports a clash that no room has heard both sides of?** Among the nodes, only rooms
+  report, once they have both orders. If a run ends before any has, as when a room stays down or
+  out of reach, the summary lists the clash as reported by "no room yet", and the run passes. But
+  that line comes from the simulator, which sees every node. In a real fleet nobody would know until
+  a room was back. The alternative is for a bus that has both orders to warn its driver.
 - **Which of two clashing orders should win?** The spec leaves it to us. The one that runs less of
   the trip wins: a cancellation, then a short turn, then a detour, then a lift. The thinking is that
   a room which stops a bus may know of a danger that the other doesn't. So a lift only ends the
@@ -18,7 +20,8 @@
 3. An order that was lifted or replaced never comes back.
 4. After an outage or a restart, a bus catches up on everything that it missed.
 5. Buses that have the same orders follow the same one for each trip, however those arrived.
-6. Every clash is reported, and nothing else is reported as one. (See the first open question.)
+6. Every clash is listed in the summary, and reported by each running room that has both orders.
+   Nothing else is reported as one.
 
 ## Other rules
 - Every bus applies every order, for all trips, since an order can depend on one for another trip.

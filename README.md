@@ -60,7 +60,8 @@ An event is a time (`HH:MM` or `HH:MM:SS`, up to `999:59:59`), a node, and one o
   exchange what the other lacks. So an order spreads even if its room is gone.
 - **Clashes.** An order replaces those that its room knew of for that trip. If several are left, a
   cancellation beats a short turn, which beats a detour, which beats a lift, and then the room that's
-  listed first wins (src/board.stet). Every room reports every clash (src/clash.stet).
+  listed first wins (src/board.stet). Each room reports a clash once it has both orders
+  (src/clash.stet). The summary also lists those that no room has reported, as "no room yet".
 
 src/radio.stet, src/machine.stet and src/cluster.stet are the simulation. It keeps the whole run in
 memory: a day with 8 rooms, 1,000 buses and 5,000 orders takes about 8 seconds and 800 MB.
@@ -107,4 +108,5 @@ for stopping (src/audit.stet). A breach fails the run.
 **Only tested:** that the simulation passes each message and 30-second tick to its node, that a new
 order is sent to everyone at once, which order wins a clash (but for a cancellation), and the radio,
 scripts, report and the audit itself. Generated runs with crashes and outages are compared with a
-slow model that's written from the spec, and judges catching up for itself (src/model.tests).
+slow model that's written from the spec, and judges catching up for itself (src/model.tests). So is
+what their summaries say of trips, clashes and nodes that are behind.

@@ -16,7 +16,11 @@ pub data Ending {
 // Two orders, with the one whose room is listed first on the left.
 pub type Pair = (OrderId, OrderId)
 
-pub data Findings { breaches: List<Breach>, is_caught_up: Bool }
+pub data Findings {
+  breaches: List<Breach>,
+  is_caught_up: Bool,
+  clashes: List<Pair> = [],  // among all the orders that were given, whoever has heard them
+}
 
 pub type Breach =
   | too_early(node: NodeId, order: OrderId, missing: OrderId)
@@ -43,15 +47,17 @@ pub fn endings(cluster: Cluster) -> List<Ending> {
 }
 
 pub fn check(scenario: Scenario, endings: [Ending]) -> Findings {
-  var breaches = find_breaches(endings.map(ending => ending.history))
+  var breaches = find_breaches(endings.map(ending => ending.history)), clashes = List<Pair>()
 
   // The other rules only make sense if every order took effect once, and in its turn.
   if breaches.is_empty() {
     room_count = scenario.rooms.size
-    breaches = find_disagreements(endings, room_count) + find_misreports(endings, room_count)
+    rooms = endings[..room_count].map(ending => RoomHistory(ending.history))
+    clashes = find_clashes(rooms)
+    breaches = find_disagreements(endings, room_count) + find_misreports(endings, rooms, clashes)
   }
 
-  Findings { breaches, is_caught_up: is_caught_up(scenario, endings) }
+  Findings { breaches, is_caught_up: is_caught_up(scenario, endings), clashes }
 }
 
 // `histories` has the orders that took effect at each node, oldest first. Returns each node's first
@@ -137,12 +143,10 @@ fn find_disagreements(endings: [Ending], room_count: Size) -> List<Breach> {
 fn Ending.follows(self, trip: Str) -> OrderId? { @board?.in_force(trip)?.id }
 
 // Returns each node's first mistake in reporting clashes.
-fn find_misreports(endings: [Ending], room_count: Size) -> List<Breach> {
-  rooms = endings[..room_count].map(ending => RoomHistory(ending.history))
-  clashes = find_clashes(rooms)
+fn find_misreports(endings: [Ending], rooms: [RoomHistory], clashes: [Pair]) -> List<Breach> {
   var breaches = List<Breach>()
   for node, ending in endings {
-    due = if node < room_count { clashes.filter(pair => rooms[node].has_both(pair)) } else { [] }
+    due = if node < rooms.size { clashes.filter(pair => rooms[node].has_both(pair)) } else { [] }
     if first_misreport(node, ending, due) is some(breach) { breaches.push(breach) }
   }
 

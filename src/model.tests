@@ -1,6 +1,6 @@
 // Compares whole runs with a slow model that's written from the spec's words. The model keeps, for
 // each order, the set of all that its room had issued or applied, and has no vector clocks.
-import ./audit { Findings }
+import ./audit
 import ./cluster { Cluster }
 import ./node { NodeId }
 import ./order { Action, Instruction, OrderId }
@@ -192,8 +192,8 @@ fn expect_laggards_listed(scenario: Scenario, model: Model, summary: Str) {
 
 // Checks every rule that holds even if some nodes are left down or cut off.
 fn expect_safe(scenario: Scenario, cluster: Cluster, model: Model) {
-  expect audit.check(scenario, audit.endings(cluster))
-    == Findings { breaches: [], is_caught_up: true }
+  findings = audit.check(scenario, audit.endings(cluster))
+  expect findings.breaches == [] and findings.is_caught_up
   trips = Set.of(model.given.values().map(given => given.trip))
   for id, machine in cluster.machines {
     expect Set.of(machine.disk.map(order => order.id)) == model.applied[id]

@@ -63,7 +63,7 @@ fn Report.trips(self) -> Text {
   table_text(["Trip", "Buses", "Following"], rows)
 }
 
-// Each clash once, with when it was first reported.
+// Each clash once, with when it was first reported. Those that no room could report come last.
 fn Report.clashes(self) -> Text {
   var rows = Map<(OrderId, OrderId), List<Text>>()
   for entry in @cluster.timeline {
@@ -75,6 +75,12 @@ fn Report.clashes(self) -> Text {
     } else {
       rows[pair] = [time_text(entry.at), room, @clash_text(clash)]
     }
+  }
+
+  by_id = Map.of(@orders, order => (order.id, order))
+  for (a, b) in @findings.clashes {
+    if rows.has((a, b)) or rows.has((b, a)) { continue }
+    rows[(a, b)] = ["-", "no room yet", @clash_text(clash.between(by_id[a], by_id[b]))]
   }
 
   table_text(["Clash at", "Reported by", "Orders"], rows.values())
