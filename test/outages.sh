@@ -1,5 +1,5 @@
 #!/bin/sh
-# Checks that the built program, $PROGRAM, gets through a long outage in time that's in line with
+# Checks that the built program, $PROGRAM, gets through any long outage in time that's in line with
 # the number of orders. It runs in an empty folder.
 set -eu
 
@@ -20,4 +20,11 @@ check_day() {
   grep -qF 'OK: every node had every order' report
 }
 
-check_day '00:00 south out-of-range' '12:00 south in-range'
+# Each kind of trouble, for a room and for a bus.
+for node in south bus12; do
+  check_day "00:00 $node out-of-range" "12:00 $node in-range"
+  check_day "02:00 $node crash" "10:00 $node restart"
+  check_day "02:00 $node crash-on-save" "10:00 $node restart"
+  check_day "00:00 $node cut north" "12:00 $node mend north"
+  check_day "00:00 $node slow north by 6h" "12:00 $node mend north"
+done
