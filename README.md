@@ -64,7 +64,9 @@ An event is a time (`HH:MM` or `HH:MM:SS`, up to `999:59:59`), a node, and one o
   (src/clash.stet). The summary also lists those that no room has reported, as "no room yet".
 
 src/radio.stet, src/machine.stet and src/cluster.stet are the simulation. It keeps the whole run in
-memory: a day with 8 rooms, 1,000 buses and 5,000 orders takes about 8 seconds and 800 MB.
+memory: a day with 8 rooms, 1,000 buses and 5,000 orders takes about 8 seconds and 800 MB. The
+orders that rooms give for one trip while out of touch are compared in pairs, so thousands of those
+cost much more.
 
 ## What's proved, and what isn't
 **Proved of a node,** for any messages in any order:

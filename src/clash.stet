@@ -22,10 +22,14 @@ pub spec fn clashes_among(orders: [SharedOrder]) -> [Clash] {
   clashes_among(earlier) + clashes_with(newest, earlier)
 }
 
+pub spec fn for_trip(orders: [SharedOrder], trip: Str) -> [SharedOrder] {
+  orders.filter(order => order.trip == trip)
+}
+
 // The clashes between an order that's about to be applied and those that already have been. That
 // includes orders that were since replaced, so every room finds the same clashes in the end.
-pub fn find(ledger: Ledger, order: SharedOrder) -> List<Clash> {
-  proved require ledger.is_ready(order)
+pub fn find(ledger: Ledger, order: SharedOrder, same_trip: [SharedOrder]) -> List<Clash> {
+  proved require ledger.is_ready(order), same_trip == for_trip(ledger.orders, order.trip)
   claim result == clashes_with(order, ledger.orders)
   claim result.all_distinct(clash => clash)
   claim every clash in result {
@@ -39,23 +43,43 @@ pub fn find(ledger: Ledger, order: SharedOrder) -> List<Clash> {
     if is_clash(order, other) { result.has(between(order, other)) }
   }
 
+  // Its room knew of all but the ledger's last few orders, so of all but as many for this trip.
+  known = ledger.first_unseen_by(order.after)
+  recent = same_trip.last_items(ledger.orders.size - known)
+
   // Nothing in the ledger depends on a new order, so only the other direction needs looking at.
-  unknown = ledger.unseen_by(order.after, ledger.orders.size + 1)
-  rivals = unknown.filter(other => other.trip == order.trip and other.action != order.action)
+  rivals = recent.filter(other => is_rival(order, other))
+  proof rivals_are_recent(order, ledger.orders, known)
   proof rivals_are_the_clashes(order, ledger.orders)
   proof no_clash_repeats(order, ledger.orders)
   rivals.map(other => between(order, other))
+}
+
+fn is_rival(order: Order, other: Order) -> Bool {
+  not order.depends_on(other) and other.action != order.action
 }
 
 pub fn between(a: SharedOrder, b: SharedOrder) -> Clash {
   if a.outranks(b) { Clash { winner: a, loser: b } } else { Clash { winner: b, loser: a } }
 }
 
+proof fn rivals_are_recent(order: SharedOrder, others: [SharedOrder], known: Size) {
+  require known <= others.size, every other in others[..known] { order.depends_on(other) }
+
+  spec same_trip = for_trip(others, order.trip)
+  spec skipped = max(same_trip.size - (others.size - known), 0)
+  claim same_trip[skipped..].filter(other => is_rival(order, other))
+    == same_trip.filter(other => is_rival(order, other))
+
+  filter_join(others[..known], others[known..], other => other.trip == order.trip)
+  prove same_trip == for_trip(others[..known], order.trip) + for_trip(others[known..], order.trip)
+  filter_none(same_trip[..skipped], other => is_rival(order, other))
+  filter_join(same_trip[..skipped], same_trip[skipped..], other => is_rival(order, other))
+}
+
 proof fn rivals_are_the_clashes(order: SharedOrder, others: [SharedOrder]) {
   require every other in others { not other.depends_on(order) }
-  claim others
-      .filter(other => not order.after.has(other.id))
-      .filter(other => other.trip == order.trip and other.action != order.action)
+  claim for_trip(others, order.trip).filter(other => is_rival(order, other))
     == others.filter(other => is_clash(order, other))
 
   if others.size > 0 { rivals_are_the_clashes(order, others[..others.size - 1]) }

@@ -187,7 +187,7 @@ pub fn Ledger.unseen_by(self, clock: VectorClock, limit: Size) -> List<SharedOrd
 
 // The position of the oldest order that `clock` lacks, or the end if it has them all. Most polls
 // lack little or nothing, so this saves reading the whole ledger for each.
-fn Ledger.first_unseen_by(self, clock: VectorClock) -> Size {
+pub fn Ledger.first_unseen_by(self, clock: VectorClock) -> Size {
   claim result <= @orders.size
   claim every at in 0..result { clock.has(@orders[at].id) }
   claim result == @orders.size or not clock.has(@orders[result].id)

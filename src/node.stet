@@ -3,7 +3,7 @@
 part catching_up
 
 import ./board { Board }
-import ./clash { Clash, clashes_among, is_clash }
+import ./clash { Clash, clashes_among, for_trip, is_clash }
 import ./ledger { Ledger, is_history }
 import ./order { Instruction, Order, OrderId, RoomId, SharedOrder, VectorClock }
 
@@ -58,6 +58,8 @@ pub type Node {
   pub readonly board: Board,
   // What a room reports to its controllers, oldest first. A restart finds them again.
   pub readonly clashes: List<Clash> = [],
+  // A room's applied orders by trip, so that it needn't search them all for a clash.
+  by_trip: Map<Text, List<SharedOrder>> = Map(),
   // Orders that came early. These aren't saved, so a crash loses them.
   waiting: Map<OrderId, SharedOrder> = Map(),
   next_room_to_poll: RoomId,
@@ -67,6 +69,11 @@ pub type Node {
   claim every method { @id == old @id and @roster == old @roster }
 
   claim every id, order in @waiting { order.id == id }
+  claim if @roster.is_room(@id) {
+    every trip: Text {
+      (@by_trip.get(trip) else []) == for_trip(@board.ledger.orders, trip)
+    }
+  }
 
   // A held order is applied as soon as all that it depends on has been.
   claim every pub method {
@@ -350,7 +357,12 @@ fn Node.apply(edit self, order: SharedOrder) {
     if @holds(held) { (old self).holds(held) }
   }
 
-  if @roster.is_room(@id) { @clashes.append(clash.find(@board.ledger, order)) }
+  if @roster.is_room(@id) {
+    edit same_trip = @by_trip.get_or_insert(order.trip, [])
+    @clashes.append(clash.find(@board.ledger, order, same_trip))
+    same_trip.push(order)
+  }
+
   @board.apply(order)
   _ = @waiting.swap_remove(order.id)
 }
