@@ -86,6 +86,11 @@ test "a mistake is reported with its line" {
   expect complaint("08:00 north cancel \u{1b}[2J") == "the line has a control character"
 }
 
+test "a comment after some names isn't taken for more rooms or buses" {
+  expect complaint("rooms east # depots") == "`#` begins a comment, which needs a line of its own"
+  expect complaint("buses 16 #18") == "`#18` begins a comment, which needs a line of its own"
+}
+
 test "a script needs rooms and buses" {
   expect parse(each("", "rooms north", "buses 12")) fails Mistake { line: none, .. }
 }
