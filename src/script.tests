@@ -1,3 +1,5 @@
+import ./generate { City }
+
 const cluster = "rooms north south\nbuses 12 14\n"
 
 fn event(line: Str) -> Event { parse(cluster + line).events[0] }
@@ -89,6 +91,17 @@ test "a mistake is reported with its line" {
 test "a comment after some names isn't taken for more rooms or buses" {
   expect complaint("rooms east # depots") == "`#` begins a comment, which needs a line of its own"
   expect complaint("buses 16 #18") == "`#18` begins a comment, which needs a line of its own"
+}
+
+test "a comment at the end of any line is refused, and never read as part of it" (seed: Int) {
+  text = write(generate.scenario(City { rooms: 2, buses: 2, orders: 8, seed }))
+  remark = each("#", "# two words")
+  for at, line in text.lines() {
+    if line.is_blank() { continue }
+    var lines = text.lines().map(other => Text(other))
+    lines[at].add(" {remark}")
+    expect parse(lines.join("\n")) fails Mistake { line: some(number), .. } and number == at + 1
+  }
 }
 
 test "a script needs rooms and buses" {
