@@ -31,7 +31,8 @@ The exit code is 0 if the rules held, 1 if one was broken or the nodes couldn't 
 bad script or option, and 3 if the output couldn't be written.
 
 ## Scripts
-Each line is a setting, an event, or a comment that begins with `#`.
+Each line is a setting, an event, or a comment that begins with `#`. A comment can't follow a
+setting or an event, but a trip, a road or a stop may have a word such as `#2`.
 
 | Setting | Meaning |
 |-|-|

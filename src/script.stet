@@ -31,7 +31,14 @@ pub fn parse(text: Str) -> Scenario {
       fail Mistake { line: index + 1, message: "the line has a control character" }
     }
 
-    if words[0][0].is_digit() {
+    // Only an event may have a word such as the last of `via Gate #2`.
+    is_event = words[0][0].is_digit()
+    if words.first_where(word => word == "#" or (word[0] == '#' and not is_event)) is some(mark) {
+      message = "`{mark}` begins a comment, which needs a line of its own"
+      fail Mistake { line: index + 1, message }
+    }
+
+    if is_event {
       event_lines.push((index + 1, words))
     } else {
       header.read(words) catch e { fail Mistake { line: index + 1, message: e.message } }
