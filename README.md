@@ -99,7 +99,8 @@ cost much more.
 **Where the proofs stop.** They cover calls that return, so they don't rule out a panic or running
 out of memory. They don't show that polls ever get through, or put the pairs together into a whole
 cluster that catches up. Nodes tell orders apart by room and number, and that no two orders share
-those is left to the audit. So is copying each report of a clash into the timeline.
+those is left to the audit. So is copying each report of a clash into the timeline. That the
+simulated clock never goes back is only tested.
 
 **Checked on every run,** by an audit that uses neither the vector clocks nor the cluster's own test
 for stopping (src/audit.stet). A breach fails the run.

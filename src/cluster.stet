@@ -36,7 +36,8 @@ pub type Cluster {
 // Plays every event, and then runs on until the nodes have caught up or it's plain that they won't.
 // The same scenario always gives the same run.
 pub fn play(scenario: Scenario) -> Cluster {
-  claim result.is_caught_up() or result.now > result.last_progress + patience
+  claim result.is_caught_up() or result.now > result.last_progress + 24h
+  claim never uses Machine.handle except [Cluster.drive]
   claim never uses Radio.send except [Cluster.send]
   claim never uses Machine.new except [Cluster.new]
 
@@ -165,6 +166,10 @@ fn Cluster.perform(edit self, event: Event) {
 
 // Gives a machine something to do, and then records and sends what came of it.
 fn Cluster.drive(edit self, id: NodeId, input: Input) {
+  // Each order that a machine saves counts as progress, and nothing else does.
+  claim @last_progress
+    == if @machines[id].disk.size > old @machines[id].disk.size { @now } else { old @last_progress }
+
   Outcome { step, clashes, unsaved } = @machines[id].handle(input, edit @crash_rng)
   for order in step.ignored { @record(id, :ignored(order)) }
   for order in step.held { @record(id, :held(order)) }

@@ -192,6 +192,10 @@ fn expect_laggards_listed(scenario: Scenario, model: Model, summary: Str) {
 
 // Checks every rule that holds even if some nodes are left down or cut off.
 fn expect_safe(scenario: Scenario, cluster: Cluster, model: Model) {
+  expect cluster.timeline.map(entry => entry.at).is_sorted()
+  last_applied = cluster.timeline.last_where(entry => entry.what is :issued(_) | :applied(_))
+  if last_applied is some(entry) { expect cluster.last_progress == entry.at }
+
   findings = audit.check(scenario, audit.endings(cluster))
   expect findings.breaches == [] and findings.is_caught_up
   trips = Set.of(model.given.values().map(given => given.trip))
