@@ -6,10 +6,21 @@
   out of reach, the summary lists the clash as reported by "no room yet", and the run passes. But
   that line comes from the simulator, which sees every node. In a real fleet nobody would know until
   a room was back. The alternative is for a bus that has both orders to warn its driver.
+- **Should buses pass orders to each other?** They only talk to rooms, so while no room is within
+  reach, a bus stays as it is. If two rooms clash and then stay down, buses that heard different
+  sides follow different orders, and the run passes, with those buses listed as behind. The
+  alternative is for buses to poll each other too.
+- **Must a bus catch up while it keeps restarting?** We assume not. A restart begins its turns of
+  polling again, so a bus that restarts every 30 seconds only ever asks one room. If that room is
+  down, the bus stays behind until the restarts stop, though another room is in reach. The
+  alternative is to poll every room at a restart.
+- **Should the summary count an order that its room lost in a crash while saving?** It was never
+  issued, so only `--timeline` shows the loss. The alternative is to count it with those skipped.
 - **Which of two clashing orders should win?** The spec leaves it to us. The one that runs less of
   the trip wins: a cancellation, then a short turn, then a detour, then a lift. The thinking is that
   a room which stops a bus may know of a danger that the other doesn't. So a lift only ends the
-  orders that its room knew of, and loses to a detour that another room gave meanwhile.
+  orders that its room knew of, and loses to a detour that another room gave meanwhile. That's so
+  even if it's by the same road, when it looks as if the lifted detour had come back.
 - **Can a trip have a detour and a short turn at once?** We assume not. A trip follows one order,
   so a room's new order replaces all that the room knew of for that trip, and any two different
   orders from rooms that were unaware of each other clash.
@@ -34,7 +45,6 @@
   restarts, or was never issued.
 - A room that's down skips the script's orders and crashes. One that's only out of range still
   gives orders. Restarting a running node reboots it, and calls off a `crash-on-save`.
-- Buses only talk to rooms. While no room is within reach, a bus stays as it is.
 - A script's events may be in any order. Those with the same time happen as written.
 - After its last event, a run goes on until every running node has the same orders as each running
   room that it can reach. A node that's left down or cut off is listed, and isn't a failure. The run

@@ -28,7 +28,8 @@ first example's timeline is:
     08:40:01 bus12 ignores north#1, which it already has
 
 The exit code is 0 if the rules held, 1 if one was broken or the nodes couldn't catch up, 2 for a
-bad script or option, and 3 if the output couldn't be written.
+bad script or option, and 3 if the output couldn't be written. A pipe that's closed early, as by
+`| head`, ends the program quietly with 141.
 
 ## Scripts
 Each line is a setting, an event, or a comment that begins with `#`. A comment can't follow a
@@ -67,7 +68,7 @@ An event is a time (`HH:MM` or `HH:MM:SS`, up to `999:59:59`), a node, and one o
 src/radio.stet, src/machine.stet and src/cluster.stet are the simulation. It keeps the whole run in
 memory: a day with 8 rooms, 1,000 buses and 5,000 orders takes about 8 seconds and 800 MB. The
 orders that rooms give for one trip while out of touch are compared in pairs, so thousands of those
-cost much more.
+cost much more. So do thousands of orders in one minute, as nearly all arrive early and prompt a poll.
 
 ## What's proved, and what isn't
 **Proved of a node,** for any messages in any order:
