@@ -72,9 +72,7 @@ proof fn rivals_are_recent(order: SharedOrder, others: [SharedOrder], known: Siz
     == same_trip.filter(other => is_rival(order, other))
 
   filter_join(others[..known], others[known..], other => other.trip == order.trip)
-  prove same_trip == for_trip(others[..known], order.trip) + for_trip(others[known..], order.trip)
   filter_none(same_trip[..skipped], other => is_rival(order, other))
-  filter_join(same_trip[..skipped], same_trip[skipped..], other => is_rival(order, other))
 }
 
 proof fn rivals_are_the_clashes(order: SharedOrder, others: [SharedOrder]) {

@@ -172,10 +172,7 @@ pub fn Ledger.unseen_by(self, clock: VectorClock, limit: Size) -> List<SharedOrd
 
   var unseen = List<SharedOrder>()
   start = @first_unseen_by(clock)
-  proof filter_none(@orders[..start], order => not clock.has(order.id))
   for at in start..@orders.size {
-    invariant every order in unseen { @orders.has(order) and not clock.has(order.id) }
-    invariant every order in @orders[..at] { clock.has(order.id) or unseen.has(order) }
     invariant unseen == @orders[..at].filter(order => not clock.has(order.id))
 
     if unseen.size == limit { break }
