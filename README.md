@@ -68,7 +68,8 @@ An event is a time (`HH:MM` or `HH:MM:SS`, up to `999:59:59`), a node, and one o
 src/radio.stet, src/machine.stet and src/cluster.stet are the simulation. It keeps the whole run in
 memory: a day with 8 rooms, 1,000 buses and 5,000 orders takes about 8 seconds and 800 MB. The
 orders that rooms give for one trip while out of touch are compared in pairs, so thousands of those
-cost much more. So do thousands of orders in one minute, as nearly all arrive early and prompt a poll.
+cost much more. So do thousands of orders in one minute, as nearly all arrive early and prompt a
+poll.
 
 ## What's proved, and what isn't
 **Proved of a node,** for any messages in any order:
