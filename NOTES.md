@@ -1,29 +1,12 @@
 # Notes
 
 ## Open questions
-- **Who reports a clash that no room has heard both sides of?** Among the nodes, only rooms
-  report, once they have both orders. If a run ends before any has, as when a room stays down or
-  out of reach, the summary lists the clash as reported by "no room yet", and the run passes. But
-  that line comes from the simulator, which sees every node. In a real fleet nobody would know until
-  a room was back. The alternative is for a bus that has both orders to warn its driver.
-- **Should buses pass orders to each other?** They only talk to rooms, so while no room is within
-  reach, a bus stays as it is. If two rooms clash and then stay down, buses that heard different
-  sides follow different orders, and the run passes, with those buses listed as behind. The
-  alternative is for buses to poll each other too.
 - **Must a bus catch up while it keeps restarting?** We assume not. A restart begins its turns of
   polling again, so a bus that restarts every 30 seconds only ever asks one room. If that room is
   down, the bus stays behind until the restarts stop, though another room is in reach. The
   alternative is to poll every room at a restart.
 - **Should the summary count an order that its room lost in a crash while saving?** It was never
   issued, so only `--timeline` shows the loss. The alternative is to count it with those skipped.
-- **Which of two clashing orders should win?** The spec leaves it to us. The one that runs less of
-  the trip wins: a cancellation, then a short turn, then a detour, then a lift. The thinking is that
-  a room which stops a bus may know of a danger that the other doesn't. So a lift only ends the
-  orders that its room knew of, and loses to a detour that another room gave meanwhile. That's so
-  even if it's by the same road, when it looks as if the lifted detour had come back.
-- **Can a trip have a detour and a short turn at once?** We assume not. A trip follows one order,
-  so a room's new order replaces all that the room knew of for that trip, and any two different
-  orders from rooms that were unaware of each other clash.
 
 ## Rules that must always hold
 1. No bus applies an order before every order that its room had issued or applied beforehand.
@@ -38,9 +21,20 @@
 - Every bus applies every order, for all trips, since an order can depend on one for another trip.
 - A bus that's catching up applies the orders that it missed one after another, so it may follow a
   detour for a moment, until the lift that comes after it arrives.
+- Buses don't pass orders to each other, so while no room is within reach, a bus stays as it is. If
+  two rooms clash and then stay down, buses that heard different sides follow different orders, and
+  the run passes, with those buses listed as behind.
+- For now, a trip follows one order, so it can't have a detour and a short turn at once. A room's
+  new order replaces all that the room knew of for that trip, and any two different orders from
+  rooms that were unaware of each other clash.
+- Of two clashing orders, the one that runs less of the trip wins, as README.md ranks them. A lift
+  ends only the orders that its room knew of, so it loses to a detour that another room gave
+  meanwhile, even by the same road.
+- Only rooms report clashes, once they have both orders, and buses warn nobody. If a run ends before
+  any room has both, the summary lists the clash as reported by "no room yet", and the run passes.
 - Orders that say exactly the same don't clash. Two detours by different roads do.
 - Each clashing pair is reported once by each room, even if a later order has replaced one of them.
-  So the winner of a pair needn't be what the trip follows now. Buses report nothing.
+  So the winner of a pair needn't be what the trip follows now.
 - An order whose room crashes while saving it is either kept, and reaches everyone after the room
   restarts, or was never issued.
 - A room that's down skips the script's orders and crashes. One that's only out of range still
