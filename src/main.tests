@@ -14,10 +14,14 @@ fn with_tool(scene: fn()) {
   })
 }
 
-// Runs these events on two rooms and two buses, over a perfect radio.
+// Runs a script over a perfect radio.
+fn run_perfectly(script: Str, options: Str = "") -> CommandResult {
+  run_command("run - {options}", input: "loss 0%\nrepeat 0%\ndelay 1s to 1s\n" + script)
+}
+
+// Runs these events on two rooms and two buses.
 fn run_events(events: Str) -> CommandResult {
-  header = "rooms north south\nbuses bus12 bus14\nloss 0%\nrepeat 0%\ndelay 1s to 1s\n"
-  run_command("run -", input: header + events)
+  run_perfectly("rooms north south\nbuses bus12 bus14\n" + events)
 }
 
 test "the timeline of a lift that overtakes its detour" with scenarios {
@@ -115,6 +119,128 @@ test "an order for a room that's down is counted as skipped" with scenarios {
   with_tool(() => {
     result = run_events("08:00 north crash\n08:01 north cancel 7A")
     expect result.stdout.contains("Orders: 0 issued, 1 skipped as the room was down.\n")
+  })
+}
+
+test "a bus that keeps restarting catches up from the room that's running" with scenarios {
+  script = """
+    rooms north south
+    buses bus12
+    08:00:00 bus12 out-of-range
+    08:00:01 south cancel 7A
+    08:00:02 north crash
+    08:00:05 bus12 in-range
+    08:00:10 bus12 restart
+    08:00:40 bus12 restart
+    08:01:10 bus12 restart
+    08:01:40 bus12 restart
+    """
+  expected = """
+    08:00:00 bus12 * out-of-range
+    08:00:01 south issues south#1 (cancel 7A)
+    08:00:02 north applies south#1 (cancel 7A)
+    08:00:02 north * crash
+    08:00:05 bus12 * in-range
+    08:00:10 bus12 * restart
+    08:00:12 bus12 applies south#1 (cancel 7A)
+    08:00:40 bus12 * restart
+    08:01:10 bus12 * restart
+    08:01:40 bus12 * restart
+
+    Trip  Buses   Following
+    7A    1 of 1  south#1 (cancel 7A)
+
+    north is down, and has 1 of 1 order.
+
+    Orders: 1 issued.
+    Radio: 18 sent, 0 repeated, 1 lost.
+    Arrivals: 0 held as early, 0 ignored as repeats.
+    OK: no order was applied early or twice.
+    OK: every node had every order by 08:00:12.
+
+    """
+  with_tool(() => {
+    expect run_perfectly(script, "--timeline") == CommandResult { stdout: expected }
+  })
+}
+
+test "a restart polls the rooms in the order listed, and its polls can be lost" with scenarios {
+  script = """
+    rooms north south east
+    buses bus12
+    08:00:00 bus12 crash
+    08:00:00 north cut east
+    08:00:00 south crash
+    08:00:01 north cancel 7A
+    08:00:02 east detour 9B via Quay
+    08:00:05 bus12 out-of-range
+    08:00:06 bus12 restart
+    08:00:07 bus12 in-range
+    08:00:08 bus12 restart
+    """
+  expected = """
+    08:00:00 bus12 * crash
+    08:00:00 north * cut east
+    08:00:00 south * crash
+    08:00:01 north issues north#1 (cancel 7A)
+    08:00:02 east issues east#1 (detour 9B via Quay)
+    08:00:05 bus12 * out-of-range
+    08:00:06 bus12 * restart
+    08:00:07 bus12 * in-range
+    08:00:08 bus12 * restart
+    08:00:10 bus12 applies north#1 (cancel 7A)
+    08:00:10 bus12 applies east#1 (detour 9B via Quay)
+    08:00:11 east applies north#1 (cancel 7A)
+    08:00:25 north applies east#1 (detour 9B via Quay)
+
+    Trip  Buses   Following
+    7A    1 of 1  north#1 (cancel 7A)
+    9B    1 of 1  east#1 (detour 9B via Quay)
+
+    south is down, and has 0 of 2 orders.
+
+    Orders: 2 issued.
+    Radio: 21 sent, 0 repeated, 7 lost.
+    Arrivals: 0 held as early, 0 ignored as repeats.
+    OK: no order was applied early or twice.
+    OK: every node had all the orders within its reach by 08:00:25.
+
+    """
+  with_tool(() => {
+    expect run_perfectly(script, "--timeline") == CommandResult { stdout: expected }
+  })
+}
+
+test "a room that loses an order that it was sent fetches it at its restart" with scenarios {
+  script = """
+    rooms north south
+    buses bus12
+    seed 1
+    08:00 south crash-on-save
+    08:01 north cancel 7A
+    08:02:10 south restart
+    """
+  expected = """
+    08:00:00 south * crash-on-save
+    08:01:00 north issues north#1 (cancel 7A)
+    08:01:01 south crashes while saving, and loses 1 order
+    08:01:01 bus12 applies north#1 (cancel 7A)
+    08:02:10 south * restart
+    08:02:12 south applies north#1 (cancel 7A)
+    08:02:12 south ignores north#1, which it already has
+
+    Trip  Buses   Following
+    7A    1 of 1  north#1 (cancel 7A)
+
+    Orders: 1 issued.
+    Radio: 19 sent, 0 repeated, 0 lost.
+    Arrivals: 0 held as early, 1 ignored as repeats.
+    OK: no order was applied early or twice.
+    OK: every node had every order by 08:02:12.
+
+    """
+  with_tool(() => {
+    expect run_perfectly(script, "--timeline") == CommandResult { stdout: expected }
   })
 }
 
