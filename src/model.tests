@@ -327,3 +327,64 @@ test "once all is mended, every node has every order" (moves: Moves, weather: We
 
   expect_rules_hold(scenario)
 }
+
+// How a room stands toward a node that keeps restarting. The largest backlog takes three messages.
+type Standing = in_reach | down | cut_off
+type Backlog = Int where 0 <= it <= 70
+type Rooms = List<(Standing, Backlog)> where 1 <= it.size <= 5
+type Seconds = Int where 1 <= it <= 60
+
+test "however often a node restarts, it gets the orders of each room in reach at once" (
+  rooms: Rooms,
+  pick: Size,
+  wait: Seconds,
+  period: Seconds,
+  was_down: Bool,
+) {
+  bus = rooms.size
+  node = pick % (bus + 1)
+  var events = List<Event>()
+  for away in Set.of([node, bus]) {
+    events.push(Event { at: 0s, node: away, change: :out_of_range })
+  }
+
+  // The rooms can't hear each other, so each order has to be fetched from its own.
+  for room, (standing, backlog) in rooms {
+    var story = List<Change>()
+    for other in 0..bus {
+      if other != room and other != node and room != node { story.push(:link(other, :cut)) }
+    }
+
+    story.grow_by(backlog, issue(:first, :cancel))
+    if room != node and standing is :down { story.push(:crash) }
+    if room != node and standing is :cut_off { story.push(:link(node, :cut)) }
+    for change in story { events.push(Event { at: 0s, node: room, change }) }
+  }
+
+  back = 1m + wait * 1s
+  if was_down { events.push(Event { at: 1s, node, change: :crash }) }
+  events.push(Event { at: back, node, change: :in_range })
+  for n in 0..20 {
+    events.push(Event { at: back + n * period * 1s, node, change: :restart })
+  }
+
+  scenario = Scenario {
+    rooms: List.filled_by(rooms.size, room => "room{room}"),
+    buses: ["bus"],
+    conditions: Conditions { loss: 0, min_delay: 1s, max_delay: 1s },
+    events,
+  }
+
+  cluster = cluster.play(scenario)
+  model = Model.of(cluster)
+  expect_safe(scenario, cluster, model)
+
+  // Three polls and their answers take six seconds.
+  fetched = cluster.timeline.filter_map(entry => match entry.what {
+    :applied(order) if entry.node == node and entry.at <= back + 6s => order.id
+    else => none
+  })
+
+  within_reach = model.given.keys().filter(id => id.room != node and rooms[id.room].0 is :in_reach)
+  expect Set.of(fetched) == Set.of(within_reach)
+}
