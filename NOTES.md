@@ -1,18 +1,16 @@
 # Notes
 
 ## Open questions
-- **Must a bus catch up while it keeps restarting?** We assume not. A restart begins its turns of
-  polling again, so a bus that restarts every 30 seconds only ever asks one room. If that room is
-  down, the bus stays behind until the restarts stop, though another room is in reach. The
-  alternative is to poll every room at a restart.
 - **Should the summary count an order that its room lost in a crash while saving?** It was never
   issued, so only `--timeline` shows the loss. The alternative is to count it with those skipped.
 
 ## Rules that must always hold
 1. No bus applies an order before every order that its room had issued or applied beforehand.
-2. No bus applies an order twice, whatever is repeated and however often it restarts.
+2. No bus applies an order twice, whatever is repeated. No restart makes a bus or a room apply an
+   order early or twice.
 3. An order that was lifted or replaced never comes back.
-4. After an outage or a restart, a bus catches up on everything that it missed.
+4. After an outage or a restart, a bus catches up on everything that it missed. However often a
+   node restarts, it catches up from any running room whose answers get through to it.
 5. Buses that have the same orders follow the same one for each trip, however those arrived.
 6. Every clash is listed in the summary, and reported by each running room that has both orders.
    Nothing else is reported as one.
@@ -39,6 +37,9 @@
   restarts, or was never issued.
 - A room that's down skips the script's orders and crashes. One that's only out of range still
   gives orders. Restarting a running node reboots it, and calls off a `crash-on-save`.
+- The polls at a restart are counted and lost like any other. A reboot sends them too, but the start
+  of a run doesn't. They take no turn from the polls every 30 seconds, whose times a restart doesn't
+  move, and whose turns it begins again.
 - A script's events may be in any order. Those with the same time happen as written.
 - After its last event, a run goes on until every running node has the same orders as each running
   room that it can reach. A node that's left down or cut off is listed, and isn't a failure. The run

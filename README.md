@@ -59,7 +59,8 @@ An event is a time (`HH:MM` or `HH:MM:SS`, up to `999:59:59`), a node, and one o
 - **Crashes.** An order takes effect when it's saved, and nothing is sent before then. A restart
   replays what was saved (src/machine.stet).
 - **Catching up.** Every 30 seconds, each node sends its clock to the next room in turn, and the two
-  exchange what the other lacks. So an order spreads even if its room is gone.
+  exchange what the other lacks. So an order spreads even if its room is gone. A node that restarts
+  also polls every other room at once, in the order that they're listed.
 - **Clashes.** An order replaces those that its room knew of for that trip. If several are left, a
   cancellation beats a short turn, which beats a detour, which beats a lift, and then the room that's
   listed first wins (src/board.stet). Each room reports a clash once it has both orders

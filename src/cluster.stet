@@ -1,6 +1,5 @@
 // Plays a scenario. This is the nodes' host: it gives each a machine, a timer and the radio.
 import random
-import ./clash { Clash }
 import ./ledger { are_same_orders }
 import ./machine { Input, Machine, Outcome }
 import ./node { NodeId, Roster, poll_interval }
@@ -146,7 +145,7 @@ fn Cluster.perform(edit self, event: Event) {
     return
   }
 
-  var clashes = List<Clash>()
+  var outcome = Outcome {}
   match event.change {
     :issue(instruction) => {
       @drive(id, :instruction(instruction))
@@ -154,23 +153,31 @@ fn Cluster.perform(edit self, event: Event) {
     }
     :crash => machine.crash()
     :crash_on_save => machine.crash_on_next_save()
-    :restart => clashes = machine.restart()
+    :restart => outcome = machine.restart()
     :out_of_range => @radio.set_in_range(id, false)
     :in_range => @radio.set_in_range(id, true)
     :link(to, link) => @radio.set_link(id, to, link)
   }
 
   @record(id, :changed(Frozen.of(event.change)))
-  for clash in clashes { @record(id, :reported(clash)) }
+  @publish(id, outcome)
 }
 
-// Gives a machine something to do, and then records and sends what came of it.
+// Gives a machine something to do.
 fn Cluster.drive(edit self, id: NodeId, input: Input) {
   // Each order that a machine saves counts as progress, and nothing else does.
   claim @last_progress
     == if @machines[id].disk.size > old @machines[id].disk.size { @now } else { old @last_progress }
 
-  Outcome { step, clashes, unsaved } = @machines[id].handle(input, edit @crash_rng)
+  @publish(id, @machines[id].handle(input, edit @crash_rng))
+}
+
+// Records what a machine did, and sends its messages.
+fn Cluster.publish(edit self, id: NodeId, take outcome: Outcome) {
+  proved require id < @machines.size
+    and every sent in outcome.step.sends { sent.message.only_carries(@machines[id].disk) }
+
+  Outcome { step, clashes, unsaved } = take outcome
   for order in step.ignored { @record(id, :ignored(order)) }
   for order in step.held { @record(id, :held(order)) }
   for order in step.applied {

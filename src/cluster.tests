@@ -72,6 +72,23 @@ test "a restarted bus fetches what it missed, and applies nothing twice" (seed: 
   expect cluster.history(bus12) == [(north, 1), (south, 1)]
 }
 
+test "an answer still counts if the bus has restarted many times since it asked" {
+  var events = """
+    loss 0%
+    delay 1s to 1s
+    07:00 north crash
+    07:00 bus12 out-of-range
+    07:01 south cancel 7A
+    08:00 bus12 slow south by 5m
+    08:00 bus12 in-range
+
+    """
+  for minute in 0..60 { events.add("08:{minute.zero_pad(2)} bus12 restart\n") }
+  cluster = played(events, 1)
+  expect cluster.history(bus12) == [(south, 1)]
+  expect cluster.last_progress == 8h + 10m + 2s
+}
+
 test "a bus that crashes partway through saving a catch-up gets the rest later" (seed: Int) {
   cluster = played(
     """

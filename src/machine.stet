@@ -112,16 +112,19 @@ pub fn Machine.crash_on_next_save(edit self) {
   @will_crash_on_save = true
 }
 
-// Starts the node again from the disk. Returns the clashes that it saved but hadn't yet reported.
-pub fn Machine.restart(edit self) -> List<Clash> {
+// Starts the node again from the disk. It reports the clashes that it saved but hadn't yet
+// reported, and polls every other room.
+pub fn Machine.restart(edit self) -> Outcome {
   claim @node is not none and @disk == old @disk
-  claim @reported == old @reported + result
+  claim @reported == old @reported + result.clashes
+  claim @node is some(node) and result.step == Step { sends: node.poll_every_room() }
 
   @crash()
   node = Node.start(@id, @roster, @disk)
   clashes = copy node.clashes[@reported_count..]
   @reported_count = node.clashes.size
   @reported = proof_only(@reported + clashes)
+  step = Step { sends: node.poll_every_room() }
   @node = node
-  clashes
+  Outcome { step, clashes }
 }

@@ -20,10 +20,10 @@ test "a room reports each clash once, however much of a save its crash keeps" (s
     == Outcome { step: Step { applied: copy rivals[1..][..saved] }, unsaved: 2 - saved }
   expect room.node is none
 
-  reported.append(room.restart())
+  reported.append(room.restart().clashes)
   expect reported.size == 1 + saved
   reported.append(room.handle(souths(rivals), edit luck).clashes)
-  expect room.restart() == []
+  expect room.restart().clashes == []
   expect reported == rivals.map(loser => Clash { winner: own, loser })
   expect room.disk == [own] + rivals
 }

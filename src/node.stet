@@ -132,6 +132,7 @@ pub spec fn Node.holds_nothing_ready(self) -> Bool {
 }
 
 // Starts or restarts a node. `saved` is all that its host has saved, which is nothing at first.
+// After a restart, the host has to send `poll_every_room`.
 pub fn Node.start(id: NodeId, roster: Roster, saved: [SharedOrder]) -> Node {
   proved require is_history(saved, roster.room_count)
   claim result.applied() == saved
@@ -203,6 +204,21 @@ pub fn Node.poll(edit self) -> Step {
   @next_room_to_poll = (to + 1) % @roster.room_count
   if to == @id { return Step {} }  // This is the only room.
   Step { sends: [Envelope { to, message: :poll(@board.ledger.clock()) }] }
+}
+
+// What a node sends as it restarts. Its turns begin again then, so if it only polled in turn, one
+// that kept restarting would never get past the first room.
+pub fn Node.poll_every_room(self) -> List<Envelope> {
+  claim result.map(sent => sent.to) == range_list(0, @roster.room_count).filter(room => room != @id)
+  claim every sent in result { sent.message == :poll(@board.ledger.clock()) }
+
+  clock = @board.ledger.clock()
+  var polls = List<Envelope>()
+  for to in 0..@roster.room_count {
+    if to != @id { polls.push(Envelope { to, message: :poll(clock) }) }
+  }
+
+  polls
 }
 
 // How many rooms have their turn to be polled before this one does.

@@ -92,6 +92,14 @@ test "a node polls every other room in turn" {
   expect polled_rooms(0, 1) == []
 }
 
+test "a restart polls every other room as listed, with what the node had saved" {
+  message: Message = :poll(VectorClock { counts: [1, 0] })
+  (to_north, to_south) = (Envelope { to: north, message }, Envelope { to: south, message })
+  expect Node.start(bus, roster, [detour()]).poll_every_room() == [to_north, to_south]
+  expect Node.start(north, roster, [detour()]).poll_every_room() == [to_south]
+  expect Node.start(south, roster, [detour()]).poll_every_room() == [to_north]
+}
+
 test "a poll from a bus that's up to date gets no answer" {
   var room = Node.start(north, roster, [detour()]), node = Node.start(bus, roster, [detour()])
   expect converse(edit node, edit room) == 1
