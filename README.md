@@ -87,9 +87,11 @@ poll.
 **Proved of catching up,** between a node and one room (src/catching_up.stet):
 - A node that polls as many times as there are rooms has polled every other room, whatever it hears
   meanwhile. A restart begins the turns again.
+- A restart polls every other room, once each and in the order that they're listed.
 - If it lacks N of the room's orders, it has them all once N polls of that room and their replies
-  have got through. Likewise it hands the room the orders that the room lacks. That holds whatever
-  else they hear, and whatever polls are lost or nodes restarted between those that get through.
+  have got through. Likewise it hands the room the orders that the room lacks. That holds whether
+  the polls are sent in turn or at a restart, whatever else the two hear, whatever other polls are
+  lost, and however often either restarts, even while a poll or a reply is on its way.
 
 **Proved of the simulation,** through any crashes and restarts (src/machine.stet, src/cluster.stet):
 - A running node has applied exactly the orders on its disk. A disk never loses an order, and never
@@ -112,8 +114,9 @@ for stopping (src/audit.stet). A breach fails the run.
 - Each running room reported every clash among its orders, and no node reported one twice or wrongly.
 - Each running node ends with the same orders as each running room that the script leaves in reach.
 
-**Only tested:** that the simulation passes each message and 30-second tick to its node, that a new
-order is sent to everyone at once, which order wins a clash (but for a cancellation), and the radio,
-scripts, report and the audit itself. Generated runs with crashes and outages are compared with a
-slow model that's written from the spec, and judges catching up for itself (src/model.tests). So is
-what their summaries say of trips, clashes and nodes that are behind.
+**Only tested:** that the simulation passes each message and 30-second tick to its node, and a
+restart's polls to the radio, that a new order is sent to everyone at once, which order wins a clash
+(but for a cancellation), and the radio, scripts, report and the audit itself. Generated runs with
+crashes and outages are compared with a slow model that's written from the spec, and judges catching
+up for itself (src/model.tests). So is what their summaries say of trips, clashes and nodes that are
+behind.

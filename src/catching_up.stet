@@ -19,6 +19,16 @@ pub fn poll_in_turn(edit node: Node, room: RoomId) -> Message? {
   none
 }
 
+// A node that restarts polls each other room, whoever's turn it was. This returns its poll of one.
+pub fn poll_at_restart(edit node: Node, room: RoomId) -> Message? {
+  require node.roster.is_room(room) and room != node.id
+  claim result == Message.poll(node.board.ledger.clock())
+  claim carries_on(old node, node) and node.applied() == (old node).applied()
+
+  restart(edit node)
+  node.poll_every_room().first_where(sent => sent.to == room)?.message
+}
+
 // Whenever a poll and its answer get through, a node that lacked any of the other's orders applies
 // at least one more.
 pub fn an_answered_poll_brings_progress(take asker: Node, take asked: Node) -> Bool {
@@ -32,11 +42,13 @@ pub fn an_answered_poll_brings_progress(take asker: Node, take asked: Node) -> B
   answer.to == asker.id and not asker.receive(asked.id, answer.message).applied.is_empty()
 }
 
-// Any other messages that reach the two nodes during one poll, ahead of each of its own three.
+pub type Interruption = message(Message) | restart
+
+// Whatever else happens to the two nodes during one poll, ahead of each of its own three messages.
 pub data Chatter {
-  before_poll: List<Message> = [],
-  before_answer: List<Message> = [],
-  before_hand_back: List<Message> = [],
+  before_poll: List<Interruption> = [],
+  before_answer: List<Interruption> = [],
+  before_hand_back: List<Interruption> = [],
 }
 
 // A round of polls in which the one to the room gets through, and all that went wrong before it.
@@ -44,6 +56,7 @@ pub data Round {
   node_restarts: Bool = false,
   room_restarts: Bool = false,
   lost_polls: Size = 0,
+  is_at_restart: Bool = false,  // The poll is sent by a restart, so it needn't wait for its turn.
   chatter: Chatter = Chatter {},
 }
 
@@ -108,10 +121,16 @@ fn play_round(edit node: Node, edit room: Node, round: Round) {
   claim gains_the_oldest((old room).applied(), (old node).board.ledger, node.board.ledger)
   claim gains_the_oldest((old node).applied(), (old room).board.ledger, room.board.ledger)
 
-  if round.node_restarts { node = Node.start(node.id, node.roster, node.applied()) }
-  if round.room_restarts { room = Node.start(room.id, room.roster, room.applied()) }
+  if round.node_restarts { restart(edit node) }
+  if round.room_restarts { restart(edit room) }
   for _ in 0..round.lost_polls { _ = node.poll() }
-  poll = poll_in_turn(edit node, room.id) else return
+  sent = if round.is_at_restart {
+    poll_at_restart(edit node, room.id)
+  } else {
+    poll_in_turn(edit node, room.id)
+  }
+
+  poll = sent else return
   exchange(edit node, edit room, poll, round.chatter)
 }
 
@@ -122,22 +141,61 @@ fn exchange(edit node: Node, edit room: Node, poll: Message, chatter: Chatter) {
   claim gains_the_oldest((old room).applied(), (old node).board.ledger, node.board.ledger)
   claim gains_the_oldest((old node).applied(), (old room).board.ledger, room.board.ledger)
 
-  hear(edit room, chatter.before_poll)
+  interrupt(edit room, chatter.before_poll)
   [answer] = room.receive(node.id, poll).sends else return
   if answer.to != node.id { return }
 
-  hear(edit node, chatter.before_answer)
-  replies = node.receive(room.id, answer.message).sends
+  replies = deliver(edit node, room.id, answer.message, chatter.before_answer)
   hand_back = replies.last() else return
   if hand_back.to != room.id { return }
 
-  hear(edit room, chatter.before_hand_back)
-  _ = room.receive(node.id, hand_back.message)
+  _ = deliver(edit room, node.id, hand_back.message, chatter.before_hand_back)
+}
+
+// Gives a node a message after some interruptions, and returns its replies.
+fn deliver(
+  edit node: Node,
+  from: NodeId,
+  message: Message,
+  before: [Interruption],
+) -> List<Envelope> {
+  claim carries_on(old node, node)
+  claim if message is :orders(orders) | :catch_up(orders, _)
+      and orders.size > 0
+      and (old node).board.ledger.is_ready(orders[0]) {
+    node.board.ledger.has(orders[0].id)
+  }
+
+  claim if message is :catch_up(_, theirs) {
+    unseen = node.board.ledger.unseen_by(theirs, orders_per_message)
+    if unseen.size > 0 {
+      result.last() == Envelope { to: from, message: :orders(unseen) }
+    }
+  }
+
+  spec at_first = node.board.ledger
+  interrupt(edit node, before)
+  prove every id: OrderId {
+    if at_first.has(id) { node.board.ledger.has(id) }
+  }
+
+  node.receive(from, message).sends
 }
 
 // Who sent a message only decides where the replies go, and these are lost.
-fn hear(edit node: Node, messages: [Message]) {
+fn interrupt(edit node: Node, interruptions: [Interruption]) {
   claim carries_on(old node, node)
 
-  for message in messages { _ = node.receive(0, message) }
+  for interruption in interruptions {
+    match interruption {
+      :message(message) => _ = node.receive(0, message)
+      :restart => restart(edit node)
+    }
+  }
+}
+
+fn restart(edit node: Node) {
+  claim carries_on(old node, node) and node.applied() == (old node).applied()
+
+  node = Node.start(node.id, node.roster, node.applied())
 }

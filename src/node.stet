@@ -211,6 +211,9 @@ pub fn Node.poll(edit self) -> Step {
 pub fn Node.poll_every_room(self) -> List<Envelope> {
   claim result.map(sent => sent.to) == range_list(0, @roster.room_count).filter(room => room != @id)
   claim every sent in result { sent.message == :poll(@board.ledger.clock()) }
+  claim every room in 0..@roster.room_count {
+    room == @id or any sent in result { sent.to == room }
+  }
 
   clock = @board.ledger.clock()
   var polls = List<Envelope>()

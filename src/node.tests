@@ -127,11 +127,13 @@ test "a bus hands a room the orders that it lacks" {
 test "a bus and a room that each lack many orders end up with all, through restarts and chatter" {
   souths = List.filled_by(70, n => order_from(south, [0, n], trip: "9"))
   var room = Node.start(south, roster, souths), node = Node.start(bus, roster, backlog(70))
-  late: List<Message> = [:orders([order_from(north, [69, 0])])]
+  var late: List<Interruption> = [:message(:orders([order_from(north, [69, 0])]))]
+  if each(false, true) { late.push(:restart) }
   round = Round {
     node_restarts: each(false, true),
     room_restarts: each(false, true),
     lost_polls: each(0, 1),
+    is_at_restart: each(false, true),
     chatter: Chatter { before_poll: late, before_answer: late, before_hand_back: late },
   }
 
