@@ -122,6 +122,99 @@ test "an order for a room that's down is counted as skipped" with scenarios {
   })
 }
 
+test "an order that its room loses in a crash is named and counted" with scenarios {
+  script = """
+    rooms north
+    buses bus12
+    seed 1
+    08:00 north crash-on-save
+    08:01 north cancel 7A
+    08:05 north restart
+    """
+  expected = """
+    08:00:00 north * crash-on-save
+    08:01:00 north crashes while saving, and never issues: cancel 7A
+    08:05:00 north * restart
+
+    north lost an order in a crash at 08:01:00: cancel 7A
+
+    Orders: 0 issued, 1 lost in a crash.
+    Radio: 10 sent, 0 repeated, 0 lost.
+    Arrivals: 0 held as early, 0 ignored as repeats.
+    OK: no order was applied early or twice.
+
+    """
+  with_tool(() => {
+    expect run_perfectly(script, "--timeline") == CommandResult { stdout: expected }
+  })
+}
+
+test "lost orders are listed as they happened, and take no number" with scenarios {
+  script = """
+    rooms north south
+    buses bus12
+    seed 4
+    08:00 north detour 7A via Mill Street
+    08:01 north crash-on-save
+    08:01 south crash-on-save
+    08:02 south lift 7A
+    08:03 north short-turn 9B at Town Hall
+    08:04 north cancel 31C
+    08:05 south restart
+    08:06 south lift 7A
+    """
+  expected = """
+    Trip  Buses   Following
+    7A    1 of 1  south#1 (lift 7A)
+
+    north is down, and has 1 of 2 orders.
+
+    south lost an order in a crash at 08:02:00: lift 7A
+    north lost an order in a crash at 08:03:00: short-turn 9B at Town Hall
+
+    Orders: 2 issued, 1 skipped as the room was down, 2 lost in a crash.
+    Radio: 31 sent, 0 repeated, 0 lost.
+    Arrivals: 0 held as early, 0 ignored as repeats.
+    OK: no order was applied early or twice.
+    OK: every node had all the orders within its reach by 08:06:01.
+
+    """
+  with_tool(() => {
+    expect run_perfectly(script) == CommandResult { stdout: expected }
+  })
+}
+
+test "an order that was saved before the crash isn't lost" with scenarios {
+  script = """
+    rooms north
+    buses bus12
+    seed 2
+    08:00 north crash-on-save
+    08:01 north cancel 7A
+    08:05 north restart
+    """
+  expected = """
+    08:00:00 north * crash-on-save
+    08:01:00 north issues north#1 (cancel 7A)
+    08:01:00 north crashes while saving, and loses 0 orders
+    08:05:00 north * restart
+    08:05:17 bus12 applies north#1 (cancel 7A)
+
+    Trip  Buses   Following
+    7A    1 of 1  north#1 (cancel 7A)
+
+    Orders: 1 issued.
+    Radio: 12 sent, 0 repeated, 0 lost.
+    Arrivals: 0 held as early, 0 ignored as repeats.
+    OK: no order was applied early or twice.
+    OK: every node had every order by 08:05:17.
+
+    """
+  with_tool(() => {
+    expect run_perfectly(script, "--timeline") == CommandResult { stdout: expected }
+  })
+}
+
 test "a bus that keeps restarting catches up from the room that's running" with scenarios {
   script = """
     rooms north south
