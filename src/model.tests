@@ -7,7 +7,7 @@ import ./order { Action, Instruction, OrderId }
 import ./radio { Conditions }
 import ./report { Report }
 import ./scenario { Change, Event, Scenario }
-import ./script { instruction_text }
+import ./script { instruction_text, time_text }
 
 data Given { room: NodeId, trip: Text, action: Action, depends_on: Set<OrderId> }
 
@@ -190,6 +190,40 @@ fn expect_laggards_listed(scenario: Scenario, model: Model, summary: Str) {
     == (total > 0 and model.applied.all(applied => applied.size == total))
 }
 
+// The timeline says what became of each order in the script, and of no other. The totals count each
+// once, and the lost ones are named just above them.
+fn expect_orders_accounted_for(scenario: Scenario, cluster: Cluster, report: Report) {
+  orders = scenario.events.filter(event => event.change is :issue(_))
+  lines = cluster.timeline.map(entry => report.timeline_line(entry)).filter(line => {
+    line.contains(" issues") or (line.contains(" skipped: ") and not line.contains(": crash"))
+  })
+
+  expect lines.size == orders.size
+  var issued = Map<NodeId, Int>(), skipped = 0, lost = List<Text>()
+  for at, event in orders {
+    (time, room) = (time_text(event.at), scenario.name(event.node))
+    words = script.change_text(scenario, event.change)
+    if lines[at] == "{time} {room} is down, so this is skipped: {words}\n" {
+      skipped += 1
+    } else if lines[at] == "{time} {room} crashes while saving, and never issues: {words}\n" {
+      lost.push("{room} lost an order in a crash at {time}: {words}")
+    } else {
+      issued.increment(event.node)
+      expect lines[at] == "{time} {room} issues {room}#{issued[event.node]} ({words})\n"
+    }
+  }
+
+  var totals = "Orders: {issued.values().sum()} issued"
+  if skipped > 0 { totals.add(", {skipped} skipped as the room was down") }
+  if not lost.is_empty() { totals.add(", {lost.size} lost in a crash") }
+
+  summary = report.summary()
+  sections = summary.split_text("\n\n").list()
+  expect sections[sections.size - 1].starts_with("{totals}.\n")
+  expect summary.count(" lost an order ") == lost.size
+  if not lost.is_empty() { expect sections[sections.size - 2] == lost.join("\n") }
+}
+
 // Checks every rule that holds even if some nodes are left down or cut off.
 fn expect_safe(scenario: Scenario, cluster: Cluster, model: Model) {
   expect cluster.timeline.map(entry => entry.at).is_sorted()
@@ -212,7 +246,9 @@ fn expect_safe(scenario: Scenario, cluster: Cluster, model: Model) {
     expect model.reported[id] == if id < scenario.rooms.size { model.clashes(id) } else { Set() }
   }
 
-  summary = Report(scenario, cluster).summary()
+  report = Report(scenario, cluster)
+  expect_orders_accounted_for(scenario, cluster, report)
+  summary = report.summary()
   expect_trips_listed(scenario, model, summary)
   expect_clashes_listed(scenario, model, summary)
   expect_laggards_listed(scenario, model, summary)
