@@ -1,8 +1,11 @@
 # Notes
 
 ## Open questions
-- **Should the summary count an order that its room lost in a crash while saving?** It was never
-  issued, so only `--timeline` shows the loss. The alternative is to count it with those skipped.
+- **Should a restart's polls be sent again if they're lost?** They're sent once, and the turns every
+  30 seconds still begin again at a restart. So a bus that restarts every 30 seconds, and is out of
+  range at the moment of each restart, still only gets a poll through to one room. If that room is
+  down, the bus stays behind until a restart's poll gets through or the restarts stop. The
+  alternative is to save whose turn it is, which would change the turns.
 
 ## Rules that must always hold
 1. No bus applies an order before every order that its room had issued or applied beforehand.
@@ -14,6 +17,8 @@
 5. Buses that have the same orders follow the same one for each trip, however those arrived.
 6. Every clash is listed in the summary, and reported by each running room that has both orders.
    Nothing else is reported as one.
+7. Every order in a script is counted exactly once, as issued, skipped or lost, and each lost one is
+   named.
 
 ## Other rules
 - Every bus applies every order, for all trips, since an order can depend on one for another trip.
@@ -34,7 +39,11 @@
 - Each clashing pair is reported once by each room, even if a later order has replaced one of them.
   So the winner of a pair needn't be what the trip follows now.
 - An order whose room crashes while saving it is either kept, and reaches everyone after the room
-  restarts, or was never issued.
+  restarts, or lost. A lost order was never issued, takes no number and doesn't fail the run.
+- The timeline names a lost order where it's lost. The summary lists them as they happened, in a
+  section just above the totals, and counts them last, unless there are none.
+- Orders that a node was sent, and didn't save before it crashed, can be fetched again. The timeline
+  says how many there were, and they aren't listed or counted as lost.
 - A room that's down skips the script's orders and crashes. One that's only out of range still
   gives orders. Restarting a running node reboots it, and calls off a `crash-on-save`.
 - The polls at a restart are counted and lost like any other. A reboot sends them too, but the start

@@ -12,9 +12,9 @@ of range for hours. No bus applies an order before those it depends on, or appli
     tmp/main run examples/outage.txt --timeline --seed 7
     tmp/main generate --rooms 4 --buses 50 --orders 300 | tmp/main run -
 
-`run` plays a script, and prints what the buses follow, the clashes, and whether the rules held. The
-same script and seed always give the same run. `generate` prints the script of a random day. The
-first example's timeline is:
+`run` plays a script, and prints what the buses follow, the clashes, any orders that their rooms
+lost in a crash, and whether the rules held. The same script and seed always give the same run.
+`generate` prints the script of a random day. The first example's timeline is:
 
     08:00:00 north * slow bus12 by 40m0s
     08:00:00 north issues north#1 (detour 7A via Mill Street)
@@ -57,7 +57,8 @@ An event is a time (`HH:MM` or `HH:MM:SS`, up to `999:59:59`), a node, and one o
 - **Dependencies.** Each order carries a vector clock: how many orders from each room its own room
   had applied. A node holds an order until it has that many itself (src/ledger.stet).
 - **Crashes.** An order takes effect when it's saved, and nothing is sent before then. A restart
-  replays what was saved (src/machine.stet).
+  replays what was saved (src/machine.stet). If a room crashes before it has saved its own new
+  order, that order is lost, and has to be given again.
 - **Catching up.** Every 30 seconds, each node sends its clock to the next room in turn, and the two
   exchange what the other lacks. So an order spreads even if its room is gone. A node that restarts
   also polls every other room at once, in the order that they're listed.
@@ -97,6 +98,9 @@ poll.
 - A running node has applied exactly the orders on its disk. A disk never loses an order, and never
   has one early or twice, so a node can always be restarted from it.
 - No order is sent until its sender has saved it.
+- A running room that's given an order either saves it, or goes down with its disk unchanged and
+  says that it lost that order. Nothing else is called lost. Copying that into the timeline and the
+  summary, and counting each order once, are only tested.
 - A running room has reported every clash among its orders, and no room reports one twice.
 - A run only stops once each running node has the same orders as each running room that the radio
   says it can reach, or after more than a day with no progress.
@@ -118,5 +122,5 @@ for stopping (src/audit.stet). A breach fails the run.
 restart's polls to the radio, that a new order is sent to everyone at once, which order wins a clash
 (but for a cancellation), and the radio, scripts, report and the audit itself. Generated runs with
 crashes and outages are compared with a slow model that's written from the spec, and judges catching
-up for itself (src/model.tests). So is what their summaries say of trips, clashes and nodes that are
-behind.
+up for itself (src/model.tests). So is what their summaries say of trips, clashes, nodes that are
+behind, and what became of each order in the script.

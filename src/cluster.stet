@@ -177,7 +177,7 @@ fn Cluster.publish(edit self, id: NodeId, take outcome: Outcome) {
   proved require id < @machines.size
     and every sent in outcome.step.sends { sent.message.only_carries(@machines[id].disk) }
 
-  Outcome { step, clashes, unsaved } = take outcome
+  Outcome { step, clashes, loss } = take outcome
   for order in step.ignored { @record(id, :ignored(order)) }
   for order in step.held { @record(id, :held(order)) }
   for order in step.applied {
@@ -186,7 +186,12 @@ fn Cluster.publish(edit self, id: NodeId, take outcome: Outcome) {
   }
 
   for clash in clashes { @record(id, :reported(clash)) }
-  if unsaved is some(count) { @record(id, :crashed_on_save(count)) }
+  match loss {
+    some(:own_order(instruction)) => @record(id, :lost(Frozen.of(instruction)))
+    some(:received(count)) => @record(id, :crashed_on_save(count))
+    none => {}
+  }
+
   for envelope in take step.sends {
     @send(Packet { from: id, to: envelope.to, message: envelope.message })
   }

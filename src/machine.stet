@@ -8,12 +8,16 @@ import ./order { Instruction, SharedOrder }
 
 pub type Input = poll_timer | message(from: NodeId, Message) | instruction(Instruction)
 
+// What a crash while saving cost.
+pub type Loss =
+  | own_order(Instruction)  // No other node has it, so it's gone for good.
+  | received(count: Size)   // These can be fetched again. There are none if all were saved.
+
 // What a machine did. All of `step.applied` is already on its disk.
 pub data Outcome {
   step: Step = Step {},
   clashes: List<Clash> = [],  // It hasn't reported these before.
-  // If it crashed while saving, this is how many orders it lost.
-  unsaved: Size? = none,
+  loss: Loss? = none,         // This is none unless it crashed while saving.
 }
 
 pub type Machine {
@@ -65,6 +69,20 @@ pub fn Machine.handle(edit self, input: Input, edit luck: random.Rng) -> Outcome
     }
   }
 
+  // A running room saves the order that it's given, or else says that it lost it.
+  claim if input is :instruction(given) and old @node is not none {
+    result.loss == :own_order(given)
+      or (result.step.applied.first() is some(order)
+        and order.id.room == @id
+        and order.trip == given.trip
+        and order.action == given.action)
+  }
+
+  // Nothing else is called lost, and a lost order leaves nothing on the disk.
+  claim if result.loss is some(:own_order(lost)) {
+    input == :instruction(lost) and @disk == old @disk and @node is none
+  }
+
   // It only goes down if it was set to, and a machine that's down says nothing.
   claim if old @node is not none and not old @will_crash_on_save { @node is not none }
   claim if @node is none { result.step.sends.is_empty() and result.clashes.is_empty() }
@@ -89,7 +107,12 @@ pub fn Machine.handle(edit self, input: Input, edit luck: random.Rng) -> Outcome
     @disk.extend(saved)
     @node = none
     @will_crash_on_save = false
-    return Outcome { step: Step { applied: copy saved }, unsaved: step.applied.size - saved.size }
+    loss: Loss = match input {
+      :instruction(instruction) if saved.is_empty() => :own_order(instruction)
+      else => :received(step.applied.size - saved.size)
+    }
+
+    return Outcome { step: Step { applied: copy saved }, loss }
   }
 
   @disk.extend(step.applied)

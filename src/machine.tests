@@ -17,7 +17,7 @@ test "a room reports each clash once, however much of a save its crash keeps" (s
   crashed = room.handle(souths(rivals), edit luck)
   saved = crashed.step.applied.size
   expect crashed
-    == Outcome { step: Step { applied: copy rivals[1..][..saved] }, unsaved: 2 - saved }
+    == Outcome { step: Step { applied: copy rivals[1..][..saved] }, loss: :received(2 - saved) }
   expect room.node is none
 
   reported.append(room.restart().clashes)
@@ -39,5 +39,5 @@ test "a restart calls off a crash on save" {
   var luck = random.new(1), room = Machine(north, roster)
   room.crash_on_next_save()
   _ = room.restart()
-  expect room.handle(souths([order_from(south, [0, 0])]), edit luck).unsaved is none
+  expect room.handle(souths([order_from(south, [0, 0])]), edit luck).loss is none
 }

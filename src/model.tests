@@ -48,7 +48,11 @@ fn Model.of(cluster: Cluster) -> Model {
         expect not model.reported[entry.node].has(pair)
         model.reported[entry.node].add(pair)
       }
-      :crashed_on_save(_) => model.down.add(entry.node)
+      :lost(_) | :crashed_on_save(_) => {
+        expect not model.down.has(entry.node)
+        model.down.add(entry.node)
+      }
+      :refused(_) => expect model.down.has(entry.node)
       :changed(change) if change is :crash => model.down.add(entry.node)
       :changed(change) if change is :restart => _ = model.down.swap_remove(entry.node)
       else => {}

@@ -33,6 +33,8 @@ pub fn Report.timeline_line(self, entry: Entry) -> Text {
     :reported(clash) => "reports a clash: {@clash_text(clash)}"
     :changed(change) => "* {change_text(@scenario, change)}"
     :refused(change) => "is down, so this is skipped: {change_text(@scenario, change)}"
+    :lost(order) =>
+      "crashes while saving, and never issues: {instruction_text(order.trip, order.action)}"
     :crashed_on_save(unsaved) =>
       "crashes while saving, and loses {unsaved.with_noun("order", "orders")}"
   }
@@ -41,7 +43,7 @@ pub fn Report.timeline_line(self, entry: Entry) -> Text {
 }
 
 pub fn Report.summary(self) -> Text {
-  sections = [@trips(), @clashes(), @laggards(), @totals() + @verdict()]
+  sections = [@trips(), @clashes(), @laggards(), @losses(), @totals() + @verdict()]
   sections.filter(section => not section.is_empty()).join("\n")
 }
 
@@ -109,15 +111,30 @@ fn Report.condition(self, id: NodeId) -> Str {
   if @cluster.radio.is_in_range(id) { "running" } else { "out of range" }
 }
 
+// The orders that their rooms lost in a crash, as they happened.
+fn Report.losses(self) -> Text {
+  var text = ""
+  for entry in @cluster.timeline {
+    :lost(order) = entry.what else continue
+    room = @scenario.name(entry.node)
+    words = instruction_text(order.trip, order.action)
+    text.add("{room} lost an order in a crash at {time_text(entry.at)}: {words}\n")
+  }
+
+  text
+}
+
 fn Report.totals(self) -> Text {
   traffic = @cluster.radio.traffic
   timeline = @cluster.timeline
   refused = timeline.count(entry => entry.what is :refused(change) and change is :issue(_))
+  lost = timeline.count(entry => entry.what is :lost(_))
   held = timeline.count(entry => entry.what is :held(_))
   ignored = timeline.count(entry => entry.what is :ignored(_))
   refusals = if refused > 0 { ", {refused.with_commas()} skipped as the room was down" } else { "" }
+  losses = if lost > 0 { ", {lost.with_commas()} lost in a crash" } else { "" }
   """
-    Orders: {@orders.size.with_commas()} issued{refusals}.
+    Orders: {@orders.size.with_commas()} issued{refusals}{losses}.
     Radio: {traffic.sent.with_commas()} sent, {traffic.repeated.with_commas()} repeated, {traffic.lost.with_commas()} lost.
     Arrivals: {held.with_commas()} held as early, {ignored.with_commas()} ignored as repeats.
 
