@@ -62,6 +62,10 @@ An event is a time (`HH:MM` or `HH:MM:SS`, up to `999:59:59`), a node, and one o
 - **Catching up.** Every 30 seconds, each node sends its clock to the next room in turn, and the two
   exchange what the other lacks. So an order spreads even if its room is gone. A node that restarts
   also polls every other room at once, in the order that they're listed.
+- **A limit on catching up.** A restart's polls are sent once, and the turns begin again. So a bus
+  that restarts every 30 seconds, and is out of range at the moment of each restart, only gets a
+  poll through to one room. If that room is down, the bus stays behind until a restart's poll gets
+  through or the restarts stop.
 - **Clashes.** An order replaces those that its room knew of for that trip. If several are left, a
   cancellation beats a short turn, which beats a detour, which beats a lift, and then the room that's
   listed first wins (src/board.stet). Each room reports a clash once it has both orders
