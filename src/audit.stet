@@ -140,7 +140,10 @@ fn find_disagreements(endings: [Ending], room_count: Size) -> List<Breach> {
   breaches
 }
 
-fn Ending.follows(self, trip: Str) -> OrderId? { @board?.in_force(trip)?.id }
+fn Ending.follows(self, trip: Str) -> List<OrderId> {
+  board = @board else return []
+  board.in_force(trip).map(order => order.id)
+}
 
 // Returns each node's first mistake in reporting clashes.
 fn find_misreports(endings: [Ending], rooms: [RoomHistory], clashes: [Pair]) -> List<Breach> {

@@ -99,6 +99,16 @@ test "nodes that have the same orders must follow the same one, whichever way ro
   expect check(city(), [north, south, Ending { ..south, board: none }]).breaches == []
 }
 
+test "nodes that have the same orders must agree on both the detour and the short turn" {
+  pair = [detour(), order_from(0, [1, 0], :short_turn("Town Hall"))]
+  orders = pair[..] + [order_from(0, [2, 0], each(:detour("Quay"), :short_turn("the hospital")))]
+  (board, stale) = (board_with(orders), board_with(pair))
+  right = Ending { history: orders[..], board }
+  expect check(city(), [right, right, right]).breaches == []
+  expect check(city(), [right, right, Ending { ..right, board: stale }]).breaches
+    == [:disagrees(2, 0, "7A")]
+}
+
 // Audits a run in which each room gave an order unaware of the other's. North reported them once.
 fn misreports(souths_order: SharedOrder, south: [Pair], bus: [Pair] = []) -> List<Breach> {
   (one_way, other_way) = ([detour(), souths_order], [souths_order, detour()])

@@ -1,27 +1,39 @@
-// Which order each trip follows, given the orders that a node has applied.
+// Which orders each trip follows, given those that a node has applied.
 import ./ledger { Ledger }
-import ./order { Order, SharedOrder }
+import ./order { Kind, Order, SharedOrder, can_end }
 
-// Whether a room that knew of `order` has given another for the same trip.
-pub spec fn is_replaced(order: Order, orders: [SharedOrder]) -> Bool {
-  any later in orders { later.trip == order.trip and later.depends_on(order) }
+// Whether a room that knew of `order` has given one for the same trip that can end it.
+pub spec fn is_ended(order: Order, orders: [SharedOrder]) -> Bool {
+  any later in orders {
+    later.trip == order.trip and later.depends_on(order) and can_end(later.action, order.kind())
+  }
+}
+
+// Whether an order still counts. Nothing ends a lift, but it only counts while it's a last word on
+// its trip.
+spec fn is_current(order: Order, orders: [SharedOrder]) -> Bool {
+  if order.kind() is :lift {
+    not any later in orders { later.trip == order.trip and later.depends_on(order) }
+  } else {
+    not is_ended(order, orders)
+  }
 }
 
 pub type Board {
   pub readonly ledger: Ledger,
-  // For each trip, the orders that nothing has replaced. There's more than one only if their rooms
-  // were unaware of each other.
-  standing: Map<Text, List<SharedOrder>> = Map(),
+  // For each trip, the orders that stand and the last lifts. There are several of one kind only if
+  // their rooms were unaware of each other.
+  current: Map<Text, List<SharedOrder>> = Map(),
 }
-  claim every trip, orders in @standing {
+  claim every trip, orders in @current {
     orders.size > 0 and every order in orders {
-      order.trip == trip and @ledger.orders.has(order) and not is_replaced(order, @ledger.orders)
+      order.trip == trip and @ledger.orders.has(order) and is_current(order, @ledger.orders)
     }
   }
 
   claim every order in @ledger.orders {
-    @standing.has(order.trip)
-      and (is_replaced(order, @ledger.orders) or @standing[order.trip].has(order))
+    @current.has(order.trip)
+      and (not is_current(order, @ledger.orders) or @current[order.trip].has(order))
   }
 
 pub fn Board.new(room_count: Size) -> Board {
@@ -36,50 +48,77 @@ pub fn Board.apply(edit self, order: SharedOrder) {
   claim @ledger.room_count() == (old @ledger).room_count()
 
   @ledger.append(order)
-  edit standing = @standing.get_or_insert(order.trip, [])
-  standing.retain(earlier => not order.depends_on(earlier))
-  standing.push(order)
+  edit current = @current.get_or_insert(order.trip, [])
+  current.retain(earlier => not displaces(order, earlier))
+  current.push(order)
 }
 
-// The order that a trip follows, or none if it has had no orders.
-pub fn Board.in_force(self, trip: Str) -> SharedOrder? {
-  claim (result is none) == every order in @ledger.orders { order.trip != trip }
+fn displaces(order: Order, earlier: Order) -> Bool {
+  order.depends_on(earlier) and (earlier.kind() is :lift or can_end(order.action, earlier.kind()))
+}
 
-  // An order that was lifted or replaced never comes back.
-  claim if result is some(chosen) {
-    chosen.trip == trip and @ledger.orders.has(chosen) and not is_replaced(chosen, @ledger.orders)
+// What a trip follows: a cancellation alone, or else its detour and its short turn, where it has
+// them, or else its last lift.
+pub fn Board.in_force(self, trip: Str) -> List<SharedOrder> {
+  claim result.is_empty() == every order in @ledger.orders { order.trip != trip }
+  claim result.size <= 1
+    or (result.size == 2 and result[0].kind() is :detour and result[1].kind() is :short_turn)
+
+  // An ended order never comes back.
+  claim every chosen in result {
+    chosen.trip == trip and @ledger.orders.has(chosen) and is_current(chosen, @ledger.orders)
   }
 
-  // Of the rest, it's the one that wins the tie-break.
-  claim if result is some(chosen) {
-    every order in @ledger.orders {
-      if order.trip == trip and not is_replaced(order, @ledger.orders) {
-        not order.outranks(chosen)
+  // Any other order only gives way to a cancellation, or to the winner among its own kind. A lift
+  // gives way to anything that stands.
+  claim every order in @ledger.orders {
+    if order.trip == trip and is_current(order, @ledger.orders) and not result.has(order) {
+      any chosen in result {
+        chosen.outranks(order)
+          and (chosen.kind() == order.kind() or chosen.kind() is :cancel or order.kind() is :lift)
       }
     }
   }
 
-  standing = try @standing.get(trip)
-  var best = standing[0]
-  for at, order in standing {
-    invariant standing.has(best) and every earlier in standing[..at] { not earlier.outranks(best) }
+  current = @current.get(trip) else return []
+  if best_of(current, :cancel) is some(cancel) { return [cancel] }
+  match (best_of(current, :detour), best_of(current, :short_turn)) {
+    (some(detour), some(short_turn)) => [detour, short_turn]
+    (some(only), none) | (none, some(only)) => [only]
+    (none, none) => [best_of(current, :lift) else panic("a trip's newest order is current")]
+  }
+}
 
-    if order.outranks(best) { best = order }
+// Of the orders of one kind, the one that wins the tie-break.
+fn best_of(orders: [SharedOrder], kind: Kind) -> SharedOrder? {
+  claim (result is none) == every order in orders { order.kind() != kind }
+  claim if result is some(best) {
+    orders.has(best)
+      and best.kind() == kind
+      and every order in orders { order.kind() != kind or not order.outranks(best) }
+  }
+
+  var best = try orders.first_where(order => order.kind() == kind)
+  for at, order in orders {
+    invariant orders.has(best) and best.kind() == kind
+    invariant every earlier in orders[..at] { earlier.kind() != kind or not earlier.outranks(best) }
+
+    if order.kind() == kind and order.outranks(best) { best = order }
   }
 
   best
 }
 
-// Two nodes that have the same orders follow the same one, whichever way round they arrived.
+// Two nodes that have the same orders follow the same ones, whichever way round they arrived.
 pub proof fn same_orders_same_choice(a: Board, b: Board, trip: Str) {
   require every order in a.ledger.orders { b.ledger.orders.has(order) }
   require every order in b.ledger.orders { a.ledger.orders.has(order) }
   claim a.in_force(trip) == b.in_force(trip)
 }
 
-// No bus runs a trip that a room has canceled, until a room that knew of that gives another order.
+// No bus runs a trip that a room has canceled, until a room that knew of that ends it.
 pub proof fn a_canceled_trip_stays_canceled(board: Board, order: SharedOrder) {
   require board.ledger.orders.has(order) and order.action is :cancel
-  require not is_replaced(order, board.ledger.orders)
-  claim board.in_force(order.trip) is some(chosen) and chosen.action is :cancel
+  require not is_ended(order, board.ledger.orders)
+  claim board.in_force(order.trip) is [chosen] and chosen.action is :cancel
 }

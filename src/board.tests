@@ -2,39 +2,40 @@ import ./order { Action }
 import ./samples { order_from }
 
 // What trip 7A does once two rooms' orders have been applied in this order.
-fn action_after(orders: [SharedOrder]) -> Action? {
+fn actions_after(orders: [SharedOrder]) -> List<Action> {
   var board = Board(2)
   for order in orders { board.apply(order) }
-  board.in_force("7A")?.action
+  board.in_force("7A").map(order => order.action)
 }
 
 // Checks that `winner` is followed whichever of two concurrent orders arrives first.
 fn expect_winner(winner: SharedOrder, loser: SharedOrder) {
-  expect action_after([winner, loser]) == winner.action
-  expect action_after([loser, winner]) == winner.action
+  expect actions_after([winner, loser]) == [winner.action]
+  expect actions_after([loser, winner]) == [winner.action]
 }
 
 test "a trip with no orders of its own follows none" {
-  expect action_after([]) is none
-  expect action_after([order_from(0, [0, 0], trip: "9")]) is none
+  expect actions_after([]) == []
+  expect actions_after([order_from(0, [0, 0], trip: "9")]) == []
 }
 
 test "a later order replaces one that its room knew of, however severe that was" {
   cancel = order_from(0, [0, 0], :cancel)
-  expect action_after([cancel, order_from(0, [1, 0], :lift)]) == :lift
-  expect action_after([cancel, order_from(1, [1, 0], :lift)]) == :lift
+  expect actions_after([cancel, order_from(0, [1, 0], :lift)]) == [:lift]
+  expect actions_after([cancel, order_from(1, [1, 0], :lift)]) == [:lift]
 }
 
 test "an order for another trip replaces nothing" {
   other_trip = order_from(0, [1, 0], :lift, trip: "9")
-  expect action_after([order_from(0, [0, 0], :cancel), other_trip]) == :cancel
+  expect actions_after([order_from(0, [0, 0], :cancel), other_trip]) == [:cancel]
 }
 
 test "of two clashing orders, the one that runs less of the trip wins" {
   rising: List<Action> = [:lift, :detour("Mill Street"), :short_turn("Town Hall"), :cancel]
   severe = each(1..4)
   mild = each(0..3)
-  if mild < severe {
+  is_pair = rising[mild] is :detour(_) and rising[severe] is :short_turn(_)
+  if mild < severe and not is_pair {
     expect_winner(order_from(0, [0, 0], rising[severe]), order_from(1, [0, 0], rising[mild]))
     expect_winner(order_from(1, [0, 0], rising[severe]), order_from(0, [0, 0], rising[mild]))
   }
@@ -48,12 +49,47 @@ test "a lift only ends the orders that its room knew of" {
   cancel = order_from(0, [0, 0], :cancel)
   lift = order_from(0, [1, 0], :lift)
   detour = order_from(1, [0, 0], :detour("Quay"))
-  expect action_after([cancel, lift, detour]) == :detour("Quay")
-  expect action_after([cancel, detour, lift]) == :detour("Quay")
-  expect action_after([detour, cancel, lift]) == :detour("Quay")
+  expect actions_after([cancel, lift, detour]) == [:detour("Quay")]
+  expect actions_after([cancel, detour, lift]) == [:detour("Quay")]
+  expect actions_after([detour, cancel, lift]) == [:detour("Quay")]
 }
 
 test "a room that knows of both sides of a clash can settle it" {
   clash = [order_from(0, [0, 0], :cancel), order_from(1, [0, 0], :detour("Quay"))]
-  expect action_after(clash + [order_from(1, [1, 1], :lift)]) == :lift
+  expect actions_after(clash + [order_from(1, [1, 1], :lift)]) == [:lift]
+}
+
+const quay: Action = :detour("Quay")
+const abbey: Action = :detour("Abbey")
+const town_hall: Action = :short_turn("Town Hall")
+const hospital: Action = :short_turn("the hospital")
+
+// What trip 7A does once one room has given these orders in turn.
+fn actions_after_giving(actions: [Action]) -> List<Action> {
+  actions_after(List.filled_by(actions.size, n => order_from(0, [n, 0], actions[n])))
+}
+
+test "a detour and a short turn stand together, whether or not either room knew of the other's" {
+  (first, second) = each((quay, town_hall), (town_hall, quay))
+  (ours, theirs) = (order_from(0, [0, 0], first), order_from(1, [0, 0], second))
+  expect actions_after([ours, theirs]) == [quay, town_hall]
+  expect actions_after([theirs, ours]) == [quay, town_hall]
+  expect actions_after([ours, order_from(1, [1, 0], second)]) == [quay, town_hall]
+}
+
+test "each order ends only its own part of a pair" {
+  expect actions_after_giving([quay, town_hall, abbey]) == [abbey, town_hall]
+  expect actions_after_giving([quay, town_hall, hospital]) == [quay, hospital]
+  expect actions_after_giving([quay, town_hall, :cancel]) == [:cancel]
+  expect actions_after_giving([quay, town_hall, :lift]) == [:lift]
+}
+
+test "an order stays ended once the order that ended it is ended too" {
+  expect actions_after_giving([quay, :cancel, town_hall]) == [town_hall]
+  expect actions_after_giving([town_hall, :cancel, quay]) == [quay]
+}
+
+test "the loser of a clash takes effect if the winner alone is ended" {
+  clash = [order_from(0, [0, 0], :cancel), order_from(1, [0, 0], quay)]
+  expect actions_after(clash + [order_from(0, [1, each(0, 1)], town_hall)]) == [quay, town_hall]
 }

@@ -21,7 +21,10 @@ fn Cluster.history(self, node: NodeId) -> List<(Int, Int)> {
   })
 }
 
-fn Cluster.follows(self, id: NodeId) -> Action? { @machines[id].node?.board.in_force("7A")?.action }
+fn Cluster.follows(self, id: NodeId) -> List<Action> {
+  node = @machines[id].node else return []
+  node.board.in_force("7A").map(order => order.action)
+}
 
 fn Cluster.reports(self, room: NodeId) -> Int {
   @timeline.count(entry => entry.node == room and entry.what is :reported(_))
@@ -41,7 +44,7 @@ test "a lifted detour doesn't come back when its message arrives late" (seed: In
     seed,
   )
   expect cluster.history(bus12) == [(north, 1), (south, 1)]
-  expect cluster.follows(bus12) == :lift
+  expect cluster.follows(bus12) == [:lift]
 
   // A lossy radio may drop the late message altogether.
   is_ignored = cluster.timeline.any(entry => entry.at > 8h + 40m and entry.what is :ignored(_))
@@ -128,20 +131,35 @@ test "an order that only one bus heard reaches everyone, though its room never r
       """,
     seed,
   )
-  expect cluster.follows(bus14) == :cancel
+  expect cluster.follows(bus14) == [:cancel]
 }
 
 test "after a clash every bus follows one order, and each room reports it once" (seed: Int) {
   cluster = played(
     """
-      08:00 north detour 7A via Mill Street
+      08:00 north lift 7A
       08:00 south short-turn 7A at Town Hall
       09:00 south restart
       """,
     seed,
   )
-  for id in 0..4 { expect cluster.follows(id) == :short_turn("Town Hall") }
+  for id in 0..4 { expect cluster.follows(id) == [:short_turn("Town Hall")] }
   expect cluster.reports(north) == 1 and cluster.reports(south) == 1
+}
+
+test "a detour and a short turn that are given at once both stand, through restarts" (seed: Int) {
+  cluster = played(
+    """
+      08:00 north detour 7A via Mill Street
+      08:00 south short-turn 7A at Town Hall
+      09:00 south restart
+      09:00 bus12 restart
+      """,
+    seed,
+  )
+  for id in 0..4 {
+    expect cluster.follows(id) == [:detour("Mill Street"), :short_turn("Town Hall")]
+  }
 }
 
 test "a room that's down gives no orders" {
@@ -158,7 +176,7 @@ test "a radio that repeats every message doesn't flood itself" {
 
 test "a run waits for messages that take days" {
   cluster = played("delay 30h to 40h\nloss 50%\n08:00 north cancel 7A", 1)
-  expect cluster.follows(bus12) == :cancel
+  expect cluster.follows(bus12) == [:cancel]
 }
 
 test "a run gives up on a radio that loses everything" {
@@ -190,7 +208,7 @@ test "a clash that only the buses have heard is reported once a room is back" {
     08:00:00 south crash
     """
   unheard = played(events, 1)
-  expect unheard.follows(bus12) == :cancel and unheard.follows(bus14) == :cancel
+  expect unheard.follows(bus12) == [:cancel] and unheard.follows(bus14) == [:cancel]
   expect unheard.reports(north) == 0 and unheard.reports(south) == 0
   expect played(events + "\n12:00 south restart", 1).reports(south) == 1
 }

@@ -56,10 +56,12 @@ test "a clash is listed, and every bus follows its winner" with scenarios {
   with_tool(() => {
     result = run_command("run clash --timeline")
     expect result.exit_code == 0
-    expect result.stdout.count("reports a clash: south#1") == 2
-    expect result.stdout.contains("7A    3 of 3  south#1 (short-turn 7A at Town Hall)\n")
+    expect result.stdout.count("reports a clash: north#1") == 2
     expect result.stdout.contains(
-      "north, south  south#1 (short-turn 7A at Town Hall) beats north#1 (detour 7A via Mill Street)\n"
+      "7A    3 of 3  north#1 (detour 7A via Mill Street) and south#2 (short-turn 7A at Town Hall)\n"
+    )
+    expect result.stdout.contains(
+      "north, south  north#1 (detour 7A via Mill Street) beats south#1 (detour 7A via Quay)\n"
     )
   })
 }

@@ -72,10 +72,36 @@ fn Given.rank(self) -> (Int, Int) {
   }
 }
 
-fn Model.follows(self, node: NodeId, trip: Str) -> OrderId? {
-  ids = @applied[node].filter(id => @given[id].trip == trip)
-  latest = ids.keys().filter(id => not ids.any(other => @given[other].depends_on.has(id)))
-  latest.min_by(id => @given[id].rank())
+fn Given.is_lift(self) -> Bool { @action is :lift }
+
+// Whether this order's kind can end the other's.
+fn Given.can_end(self, other: Given) -> Bool {
+  match @action {
+    :detour(_) => other.action is :detour(_) | :cancel
+    :short_turn(_) => other.action is :short_turn(_) | :cancel
+    :cancel | :lift => not other.is_lift()
+  }
+}
+
+fn Model.ends(self, later: OrderId, earlier: OrderId) -> Bool {
+  a = @given[later]
+  b = @given[earlier]
+  a.trip == b.trip and a.depends_on.has(earlier) and a.can_end(b)
+}
+
+fn Model.follows(self, node: NodeId, trip: Str) -> List<OrderId> {
+  ids = @applied[node].keys().filter(id => @given[id].trip == trip).sorted_by(id => @given[id].room)
+  standing = ids.filter(id => not ids.any(other => @ends(other, id)))
+  if standing.first_where(id => @given[id].action is :cancel) is some(id) { return [id] }
+
+  detours = standing.filter(id => @given[id].action is :detour(_))
+  short_turns = standing.filter(id => @given[id].action is :short_turn(_))
+  pair = detours.first_items(1) + short_turns.first_items(1)
+  if not pair.is_empty() { return pair }
+
+  lifts = ids.filter(id => @given[id].is_lift())
+  last_lifts = lifts.filter(id => not ids.any(other => @given[other].depends_on.has(id)))
+  copy last_lifts.first_items(1)
 }
 
 fn Model.clashes(self, node: NodeId) -> Set<(OrderId, OrderId)> { @clashes_among(@applied[node]) }
@@ -145,7 +171,9 @@ fn expect_trips_listed(scenario: Scenario, model: Model, summary: Str) {
     for bus in scenario.rooms.size..model.applied.size {
       if model.down.has(bus) { continue }
       choice = model.follows(bus, trip).map(id => model.order_text(scenario, id))
-      followers.increment((trip, choice else "no order yet"))
+      followers.increment(
+        (trip, if choice.is_empty() { "no order yet" } else { choice.join(" and ") })
+      )
     }
   }
 
@@ -244,7 +272,7 @@ fn expect_safe(scenario: Scenario, cluster: Cluster, model: Model) {
     node = machine.node else continue
     expect node.applied() == machine.disk[..]
     for trip in trips {
-      expect node.board.in_force(trip)?.id == model.follows(id, trip)
+      expect node.board.in_force(trip).map(order => order.id) == model.follows(id, trip)
     }
 
     expect model.reported[id] == if id < scenario.rooms.size { model.clashes(id) } else { Set() }

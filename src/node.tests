@@ -21,9 +21,9 @@ test "a lift that overtakes its detour waits for it, and the detour stays lifted
   var node = Node.start(bus, roster, [])
   early = node.receive(north, :orders([lift()]))
   expect early.applied == [] and early.held == [lift()]
-  expect node.board.in_force("7A") is none
+  expect node.board.in_force("7A") == []
   expect node.receive(north, :orders([detour()])).applied == [detour(), lift()]
-  expect node.board.in_force("7A") == lift()
+  expect node.board.in_force("7A") == [lift()]
 }
 
 test "a chain of orders that arrives backward is released in one step" {
@@ -50,7 +50,7 @@ test "a repeat is ignored, whether the order was applied or is waiting" {
 
 test "a restarted bus follows what it had saved, and applies none of it again" {
   var node = Node.start(bus, roster, [detour(), lift()])
-  expect node.board.in_force("7A") == lift()
+  expect node.board.in_force("7A") == [lift()]
   expect node.receive(north, :orders([detour()])) == Step { ignored: [detour()] }
 }
 

@@ -22,6 +22,25 @@ pub type Action =
   | cancel
   | lift  // The trip runs as timetabled again.
 
+pub type Kind = detour | short_turn | cancel | lift
+
+pub fn Action.kind(self) -> Kind {
+  match self {
+    :detour(_) => :detour
+    :short_turn(_) => :short_turn
+    :cancel => :cancel
+    :lift => :lift
+  }
+}
+
+// An order ends those of these kinds, for its trip, that its room had issued or applied beforehand.
+pub table can_end(action: Action, earlier: Kind) -> Bool {
+  :detour(_)       | :detour or :cancel                => true
+  :short_turn(_)   | :short_turn or :cancel            => true
+  :cancel or :lift | :detour or :short_turn or :cancel => true
+  _                | _                                 => false
+}
+
 // What a controller asks for, before the room numbers it.
 pub data Instruction { trip: Text, action: Action }
 
@@ -31,6 +50,8 @@ pub data Order { id: OrderId, after: VectorClock, trip: Text, action: Action }
 
 // Orders never change, so all the nodes and messages of a simulation share one copy of each.
 pub type SharedOrder = Frozen<Order>
+
+pub fn Order.kind(self) -> Kind { @action.kind() }
 
 pub fn Order.depends_on(self, other: Order) -> Bool { @after.has(other.id) }
 

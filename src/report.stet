@@ -51,14 +51,13 @@ pub fn Report.summary(self) -> Text {
 fn Report.trips(self) -> Text {
   var rows = List<List<Text>>()
   for trip in Set.of(@orders.map(order => order.trip)).keys().sorted() {
-    var followers = Map<SharedOrder?, Int>()
+    var followers = Map<List<SharedOrder>, Int>()
     for machine in @cluster.machines[@scenario.rooms.size..] {
       if machine.node is some(bus) { followers.increment(bus.board.in_force(trip)) }
     }
 
     for choice, count in followers {
-      following = if choice is some(order) { @order_text(order) } else { "no order yet" }
-      rows.push([trip, "{count} of {@scenario.buses.size}", following])
+      rows.push([trip, "{count} of {@scenario.buses.size}", @following_text(choice)])
     }
   }
 
@@ -172,6 +171,11 @@ fn Report.breach_text(self, breach: Breach) -> Text {
     :false_report(node, pair) =>
       "{@scenario.name(node)} wrongly reported a clash of {@pair_text(pair)}"
   }
+}
+
+fn Report.following_text(self, orders: [SharedOrder]) -> Text {
+  if orders.is_empty() { return "no order yet" }
+  orders.map(order => @order_text(order)).join(" and ")
 }
 
 fn Report.clash_text(self, clash: Clash) -> Text {
