@@ -3,7 +3,7 @@
 import ./board { Board }
 import ./cluster { Cluster }
 import ./node { NodeId }
-import ./order { OrderId, RoomId, SharedOrder }
+import ./order { Action, OrderId, RoomId, SharedOrder }
 import ./scenario { Scenario }
 
 // How a run left one node.
@@ -190,7 +190,7 @@ fn RoomHistory.knew_of(self, other: OrderId, own: OrderId) -> Bool {
   @positions.get(other) is some(at) and at < @positions[own]
 }
 
-// Every two orders that differ about one trip, and whose rooms were unaware of each other.
+// Every two orders that are at odds over one trip, and whose rooms were unaware of each other.
 fn find_clashes(rooms: [RoomHistory]) -> List<Pair> {
   var given = Map<Text, Map<RoomId, List<SharedOrder>>>()  // by trip, and then by room
   for room, history in rooms {
@@ -226,11 +226,22 @@ fn clashes_between(
   for order in ours {
     for other in theirs[theirs.partition_point(other => us.knew_of(other.id, order.id))..] {
       if them.knew_of(order.id, other.id) { break }
-      if other.action != order.action { clashes.push((order.id, other.id)) }
+      if are_at_odds(order.action, other.action) { clashes.push((order.id, other.id)) }
     }
   }
 
   clashes
+}
+
+// Whether two orders differ, and either one's kind can end the other's. This doesn't use the nodes'
+// table, so that it would notice a slip there.
+fn are_at_odds(a: Action, b: Action) -> Bool { a != b and (is_ended_by(a, b) or is_ended_by(b, a)) }
+
+table is_ended_by(earlier: Action, later: Action) -> Bool {
+  :detour(_)     | :detour(_) or :cancel or :lift     => true
+  :short_turn(_) | :short_turn(_) or :cancel or :lift => true
+  :cancel        | :detour(_) or :short_turn(_) or :cancel or :lift => true
+  _              | _                                  => false
 }
 
 // Whether every running node has the same orders as each running room that it can reach. This goes

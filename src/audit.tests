@@ -134,6 +134,11 @@ test "it's a breach to report orders that agree, or are for different trips" {
   expect misreports(harmless, []) == [:false_report(0, clash())]
 }
 
+test "it's a breach to report orders of which neither can end the other" {
+  harmless = order_from(1, [0, 0], :short_turn("Town Hall"))
+  expect misreports(harmless, []) == [:false_report(0, clash())]
+}
+
 test "it's a breach to report an order that its room knew of, whatever the clocks say" {
   orders = [detour(), lift()]
   board = board_with(orders)

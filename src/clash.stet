@@ -1,13 +1,18 @@
 // Finds the orders that rooms gave for one trip while unaware of each other.
 import ./ledger { Ledger }
-import ./order { Order, SharedOrder }
+import ./order { Order, SharedOrder, can_end }
 
-// The winner is the one that takes the tie-break. A later order may have replaced either.
+// The winner is the one that takes the tie-break. A later order may have ended either.
 pub data Clash { winner: SharedOrder, loser: SharedOrder }
 
-// The orders disagree about one trip, and neither room knew of the other's.
+// The orders disagree about one trip, either one's kind can end the other's, and neither room knew
+// of the other's.
 pub spec fn is_clash(a: Order, b: Order) -> Bool {
-  a.trip == b.trip and a.action != b.action and not a.depends_on(b) and not b.depends_on(a)
+  a.trip == b.trip
+    and a.action != b.action
+    and (can_end(a.action, b.kind()) or can_end(b.action, a.kind()))
+    and not a.depends_on(b)
+    and not b.depends_on(a)
 }
 
 // The clashes between one order and each of some others, in the others' order.
@@ -27,7 +32,7 @@ pub spec fn for_trip(orders: [SharedOrder], trip: Str) -> [SharedOrder] {
 }
 
 // The clashes between an order that's about to be applied and those that already have been. That
-// includes orders that were since replaced, so every room finds the same clashes in the end.
+// includes orders that were since ended, so every room finds the same clashes in the end.
 pub fn find(ledger: Ledger, order: SharedOrder, same_trip: [SharedOrder]) -> List<Clash> {
   proved require ledger.is_ready(order), same_trip == for_trip(ledger.orders, order.trip)
   claim result == clashes_with(order, ledger.orders)
@@ -56,7 +61,9 @@ pub fn find(ledger: Ledger, order: SharedOrder, same_trip: [SharedOrder]) -> Lis
 }
 
 fn is_rival(order: Order, other: Order) -> Bool {
-  not order.depends_on(other) and other.action != order.action
+  not order.depends_on(other)
+    and other.action != order.action
+    and (can_end(order.action, other.kind()) or can_end(other.action, order.kind()))
 }
 
 pub fn between(a: SharedOrder, b: SharedOrder) -> Clash {

@@ -160,6 +160,8 @@ test "a detour and a short turn that are given at once both stand, through resta
   for id in 0..4 {
     expect cluster.follows(id) == [:detour("Mill Street"), :short_turn("Town Hall")]
   }
+
+  expect cluster.reports(north) == 0 and cluster.reports(south) == 0
 }
 
 test "a room that's down gives no orders" {

@@ -112,7 +112,8 @@ fn Model.clashes_among(self, orders: Set<OrderId>) -> Set<(OrderId, OrderId)> {
     for loser in orders {
       (a, b) = (@given[winner], @given[loser])
       unaware = not a.depends_on.has(loser) and not b.depends_on.has(winner)
-      if unaware and a.trip == b.trip and a.action != b.action and a.rank() < b.rank() {
+      at_odds = a.action != b.action and (a.can_end(b) or b.can_end(a))
+      if unaware and a.trip == b.trip and at_odds and a.rank() < b.rank() {
         pairs.add((winner, loser))
       }
     }

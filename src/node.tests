@@ -175,6 +175,11 @@ test "orders don't clash if they agree, are for different trips, or one room kne
   expect reported([detour(), lift()]) == []
 }
 
+test "a detour doesn't clash with a short turn" {
+  short_turn = order_from(south, [0, 0], :short_turn("Town Hall"))
+  expect reported([detour(), short_turn]) == [] and reported([short_turn, detour()]) == []
+}
+
 test "a clash is reported even if one side was lifted before the other arrived" {
   own_lift = order_from(north, [1, 0], :lift)
   cancel = order_from(south, [0, 0], :cancel)
