@@ -238,10 +238,10 @@ fn clashes_between(
 fn are_at_odds(a: Action, b: Action) -> Bool { a != b and (is_ended_by(a, b) or is_ended_by(b, a)) }
 
 table is_ended_by(earlier: Action, later: Action) -> Bool {
-  :detour(_)     | :detour(_) or :cancel or :lift     => true
-  :short_turn(_) | :short_turn(_) or :cancel or :lift => true
+  :detour(_)     | :detour(_) or :cancel or :lift or :lift_detour => true
+  :short_turn(_) | :short_turn(_) or :cancel or :lift or :lift_short_turn => true
   :cancel        | :detour(_) or :short_turn(_) or :cancel or :lift => true
-  _              | _                                  => false
+  _              | _ => false
 }
 
 // Whether every running node has the same orders as each running room that it can reach. This goes

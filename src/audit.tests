@@ -135,7 +135,7 @@ test "it's a breach to report orders that agree, or are for different trips" {
 }
 
 test "it's a breach to report orders of which neither can end the other" {
-  harmless = order_from(1, [0, 0], :short_turn("Town Hall"))
+  harmless = order_from(1, [0, 0], each(:short_turn("Town Hall"), :lift_short_turn))
   expect misreports(harmless, []) == [:false_report(0, clash())]
 }
 

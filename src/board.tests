@@ -82,14 +82,27 @@ test "each order ends only its own part of a pair" {
   expect actions_after_giving([quay, town_hall, hospital]) == [quay, hospital]
   expect actions_after_giving([quay, town_hall, :cancel]) == [:cancel]
   expect actions_after_giving([quay, town_hall, :lift]) == [:lift]
+  expect actions_after_giving([quay, town_hall, :lift_detour]) == [town_hall]
+  expect actions_after_giving([quay, town_hall, :lift_short_turn]) == [quay]
 }
 
 test "an order stays ended once the order that ended it is ended too" {
   expect actions_after_giving([quay, :cancel, town_hall]) == [town_hall]
   expect actions_after_giving([town_hall, :cancel, quay]) == [quay]
+  expect actions_after_giving([:cancel, quay, :lift_detour]) == [:lift_detour]
 }
 
 test "the loser of a clash takes effect if the winner alone is ended" {
   clash = [order_from(0, [0, 0], :cancel), order_from(1, [0, 0], quay)]
   expect actions_after(clash + [order_from(0, [1, each(0, 1)], town_hall)]) == [quay, town_hall]
+}
+
+test "lifting a detour or a short turn leaves a trip canceled" {
+  expect actions_after_giving([quay, :cancel, :lift_detour, :lift_short_turn]) == [:cancel]
+}
+
+test "with nothing standing, the last lift is one that no order depends on, from the first room" {
+  (ours, theirs) = (order_from(0, [0, 0], :lift_short_turn), order_from(1, [0, 0], :lift))
+  expect_winner(ours, theirs)
+  expect actions_after([ours, theirs, order_from(1, [1, 1], :lift_detour)]) == [:lift_detour]
 }

@@ -43,6 +43,8 @@ fn Day.add_order(edit self, city: City) {
     0..=3 => :detour(roads[@rng.below(roads.size)])
     4..=5 => :short_turn(stops[@rng.below(stops.size)])
     6 => :cancel
+    7 => :lift_detour
+    8 => :lift_short_turn
     else => :lift
   }
 

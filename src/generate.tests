@@ -28,3 +28,8 @@ test "the default day has every kind of trouble" {
   expect timeline.any(entry => entry.what is :reported(_))
   expect timeline.any(entry => entry.what is :crashed_on_save(_))
 }
+
+test "the default day has every kind of order" {
+  word = each("detour", "short-turn", "cancel", "lift", "lift-detour", "lift-short-turn")
+  expect script.write(scenario(City {})).contains(" {word} trip")
+}

@@ -339,6 +339,164 @@ test "a room that loses an order that it was sent fetches it at its restart" wit
   })
 }
 
+test "a detour and a short turn stand together, and are lifted separately" with scenarios {
+  script = """
+    rooms north south
+    buses bus12
+    08:00 north detour 7A via Mill Street
+    08:01 south short-turn 7A at Town Hall
+    08:02 north short-turn 9B at Town Hall
+    08:03 north detour 9B via Mill Street
+    08:04 south detour 9B via Quay
+    08:05 north detour 31C via Quay
+    08:06 north short-turn 31C at Town Hall
+    08:07 south lift-short-turn 31C
+    08:08 north detour 40 via Quay
+    08:09 north short-turn 40 at Town Hall
+    08:10 south lift 40
+    08:11 south lift-detour 55
+    """
+  expected = """
+    Trip  Buses   Following
+    31C   1 of 1  north#4 (detour 31C via Quay)
+    40    1 of 1  south#4 (lift 40)
+    55    1 of 1  south#5 (lift-detour 55)
+    7A    1 of 1  north#1 (detour 7A via Mill Street) and south#1 (short-turn 7A at Town Hall)
+    9B    1 of 1  south#2 (detour 9B via Quay) and north#2 (short-turn 9B at Town Hall)
+
+    Orders: 12 issued.
+    Radio: 98 sent, 0 repeated, 0 lost.
+    Arrivals: 0 held as early, 5 ignored as repeats.
+    OK: no order was applied early or twice.
+    OK: every node had every order by 08:11:01.
+
+    """
+  with_tool(() => {
+    expect run_perfectly(script) == CommandResult { stdout: expected }
+  })
+}
+
+test "a detour that was lifted from a pair stays lifted, through a late message and a restart"
+    with scenarios {
+  script = """
+    rooms north south
+    buses bus12 bus14
+    08:00:00 north slow bus12 by 40m
+    08:00:00 north detour 7A via Mill Street
+    08:00:04 south short-turn 7A at Town Hall
+    08:00:05 bus14 out-of-range
+    08:00:05 south lift-detour 7A
+    08:01:00 bus12 restart
+    """
+  expected = """
+    08:00:00 north * slow bus12 by 40m0s
+    08:00:00 north issues north#1 (detour 7A via Mill Street)
+    08:00:01 south applies north#1 (detour 7A via Mill Street)
+    08:00:01 bus14 applies north#1 (detour 7A via Mill Street)
+    08:00:04 south issues south#1 (short-turn 7A at Town Hall)
+    08:00:05 north applies south#1 (short-turn 7A at Town Hall)
+    08:00:05 bus12 holds south#1, which came early
+    08:00:05 bus14 applies south#1 (short-turn 7A at Town Hall)
+    08:00:05 bus14 * out-of-range
+    08:00:05 south issues south#2 (lift-detour 7A)
+    08:00:06 north applies south#2 (lift-detour 7A)
+    08:00:06 bus12 holds south#2, which came early
+    08:00:07 bus12 ignores south#1, which it already has
+    08:00:07 bus12 ignores south#2, which it already has
+    08:00:07 bus12 applies north#1 (detour 7A via Mill Street)
+    08:00:07 bus12 applies south#1 (short-turn 7A at Town Hall)
+    08:00:07 bus12 applies south#2 (lift-detour 7A)
+    08:00:08 bus12 ignores north#1, which it already has
+    08:00:08 bus12 ignores south#1, which it already has
+    08:00:08 bus12 ignores south#2, which it already has
+    08:01:00 bus12 * restart
+    08:40:01 bus12 ignores north#1, which it already has
+
+    Trip  Buses   Following
+    7A    1 of 2  south#1 (short-turn 7A at Town Hall)
+    7A    1 of 2  north#1 (detour 7A via Mill Street) and south#1 (short-turn 7A at Town Hall)
+
+    bus14 is out of range, and has 2 of 3 orders.
+
+    Orders: 3 issued.
+    Radio: 339 sent, 0 repeated, 82 lost.
+    Arrivals: 2 held as early, 6 ignored as repeats.
+    OK: no order was applied early or twice.
+    OK: every node had all the orders within its reach by 08:00:07.
+
+    """
+  with_tool(() => {
+    expect run_perfectly(script, "--timeline") == CommandResult { stdout: expected }
+  })
+}
+
+test "neither new lift ends a cancellation, and an ended order stays ended" with scenarios {
+  script = """
+    rooms north
+    buses bus12
+    08:00 north detour 7A via Mill Street
+    08:01 north cancel 7A
+    08:02 north lift-detour 7A
+    08:03 north lift-short-turn 7A
+    08:04 north detour 9B via Mill Street
+    08:05 north cancel 9B
+    08:06 north short-turn 9B at Town Hall
+    08:07 north cancel 31C
+    08:08 north detour 31C via Quay
+    08:09 north lift-detour 31C
+    """
+  expected = """
+    Trip  Buses   Following
+    31C   1 of 1  north#10 (lift-detour 31C)
+    7A    1 of 1  north#2 (cancel 7A)
+    9B    1 of 1  north#7 (short-turn 9B at Town Hall)
+
+    Orders: 10 issued.
+    Radio: 29 sent, 0 repeated, 0 lost.
+    Arrivals: 0 held as early, 0 ignored as repeats.
+    OK: no order was applied early or twice.
+    OK: every node had every order by 08:09:01.
+
+    """
+  with_tool(() => {
+    expect run_perfectly(script) == CommandResult { stdout: expected }
+  })
+}
+
+test "orders don't clash unless one's kind can end the other's" with scenarios {
+  script = """
+    rooms north south
+    buses bus12
+    09:00 south out-of-range
+    09:01 north detour 7A via Mill Street
+    09:02 south short-turn 7A at Town Hall
+    09:03 north lift-detour 9B
+    09:04 south cancel 9B
+    09:05 north lift-short-turn 31C
+    09:06 south lift 31C
+    09:07 north lift-short-turn 40
+    09:08 south detour 40 via Quay
+    09:10 south in-range
+    """
+  expected = """
+    Trip  Buses   Following
+    31C   1 of 1  north#3 (lift-short-turn 31C)
+    40    1 of 1  south#4 (detour 40 via Quay)
+    7A    1 of 1  north#1 (detour 7A via Mill Street) and south#1 (short-turn 7A at Town Hall)
+    9B    1 of 1  south#2 (cancel 9B)
+
+    Orders: 8 issued.
+    Radio: 82 sent, 0 repeated, 62 lost.
+    Arrivals: 0 held as early, 0 ignored as repeats.
+    OK: no order was applied early or twice.
+    OK: every node had every order by 09:10:22.
+
+    """
+  with_tool(() => {
+    expect run_perfectly(script) == CommandResult { stdout: expected }
+  })
+}
+
 test "a run in which a bus can't catch up fails" with scenarios {
   with_tool(() => {
     result = run_events("loss 100%\n08:00 north cancel 7A")
@@ -356,6 +514,12 @@ test "bad input exits with 2, and says why" with scenarios {
       exit_code: 2,
       stderr: "dispatch: line 6: there's no room or bus named `east`\n",
     }
+
+    expect run_perfectly("rooms north south\nbuses bus12\n08:00 bus12 lift-detour 7A")
+      == CommandResult {
+        exit_code: 2,
+        stderr: "dispatch: line 6: `bus12` is a bus, and only rooms give orders\n",
+      }
 
     expect run_command("run x")
       == CommandResult { exit_code: 2, stderr: "dispatch: \"x\": no such file or folder\n" }

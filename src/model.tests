@@ -68,11 +68,11 @@ fn Given.rank(self) -> (Int, Int) {
     :cancel => (1, @room)
     :short_turn(_) => (2, @room)
     :detour(_) => (3, @room)
-    :lift => (4, @room)
+    :lift | :lift_detour | :lift_short_turn => (4, @room)
   }
 }
 
-fn Given.is_lift(self) -> Bool { @action is :lift }
+fn Given.is_lift(self) -> Bool { @action is :lift | :lift_detour | :lift_short_turn }
 
 // Whether this order's kind can end the other's.
 fn Given.can_end(self, other: Given) -> Bool {
@@ -80,6 +80,8 @@ fn Given.can_end(self, other: Given) -> Bool {
     :detour(_) => other.action is :detour(_) | :cancel
     :short_turn(_) => other.action is :short_turn(_) | :cancel
     :cancel | :lift => not other.is_lift()
+    :lift_detour => other.action is :detour(_)
+    :lift_short_turn => other.action is :short_turn(_)
   }
 }
 
@@ -300,7 +302,7 @@ pub fn expect_rules_hold(scenario: Scenario) {
 type Room = Int where 0 <= it < 3
 type AnyNode = Int where 0 <= it < 5
 type Trip = first | second
-type Kind = quay | abbey | town_hall | cancel | lift
+type Kind = quay | abbey | town_hall | hospital | cancel | lift | lift_detour | lift_short_turn
 type Pause = no_time | seconds | minutes | hours
 
 type Move =
@@ -328,9 +330,11 @@ table length(pause: Pause) -> Duration {
 fn issue(trip: Trip, kind: Kind) -> Change {
   action: Action = match kind {
     :quay | :abbey => :detour(kind.name)
-    :town_hall => :short_turn(kind.name)
+    :town_hall | :hospital => :short_turn(kind.name)
     :cancel => :cancel
     :lift => :lift
+    :lift_detour => :lift_detour
+    :lift_short_turn => :lift_short_turn
   }
 
   :issue(Instruction { trip: trip.name, action })

@@ -21,7 +21,10 @@ pub type Action =
   | short_turn(at: Text)
   | cancel
   | lift  // The trip runs as timetabled again.
+  | lift_detour
+  | lift_short_turn
 
+// The three lifts differ only in what they end, so they're one kind here.
 pub type Kind = detour | short_turn | cancel | lift
 
 pub fn Action.kind(self) -> Kind {
@@ -29,7 +32,7 @@ pub fn Action.kind(self) -> Kind {
     :detour(_) => :detour
     :short_turn(_) => :short_turn
     :cancel => :cancel
-    :lift => :lift
+    :lift | :lift_detour | :lift_short_turn => :lift
   }
 }
 
@@ -38,6 +41,8 @@ pub table can_end(action: Action, earlier: Kind) -> Bool {
   :detour(_)       | :detour or :cancel                => true
   :short_turn(_)   | :short_turn or :cancel            => true
   :cancel or :lift | :detour or :short_turn or :cancel => true
+  :lift_detour     | :detour                           => true
+  :lift_short_turn | :short_turn                       => true
   _                | _                                 => false
 }
 
@@ -56,18 +61,18 @@ pub fn Order.kind(self) -> Kind { @action.kind() }
 pub fn Order.depends_on(self, other: Order) -> Bool { @after.has(other.id) }
 
 // When rooms clash, the order that runs less of the trip wins.
-pub table severity(action: Action) -> Int {
-  :lift          => 0
-  :detour(_)     => 1
-  :short_turn(_) => 2
-  :cancel        => 3
+pub table severity(kind: Kind) -> Int {
+  :lift       => 0
+  :detour     => 1
+  :short_turn => 2
+  :cancel     => 3
 }
 
 // The tie-break. It reads nothing but the two orders, so every node decides alike. Between equally
 // severe orders, the room that's listed first wins.
 pub fn Order.outranks(self, other: Order) -> Bool {
-  ours = severity(@action)
-  theirs = severity(other.action)
+  ours = severity(@kind())
+  theirs = severity(other.kind())
   if ours != theirs { return ours > theirs }
   if @id.room != other.id.room { return @id.room < other.id.room }
   @id.number > other.id.number

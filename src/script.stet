@@ -116,6 +116,8 @@ fn read_change(words: [Str], ids: Map<Text, NodeId>) -> Change {
     ["short-turn", trip, "at", _, ..] => issue(trip, :short_turn(words[3..].join(" ")))
     ["cancel", trip] => issue(trip, :cancel)
     ["lift", trip] => issue(trip, :lift)
+    ["lift-detour", trip] => issue(trip, :lift_detour)
+    ["lift-short-turn", trip] => issue(trip, :lift_short_turn)
     ["crash"] => :crash
     ["crash-on-save"] => :crash_on_save
     ["restart"] => :restart
@@ -126,8 +128,8 @@ fn read_change(words: [Str], ids: Map<Text, NodeId>) -> Change {
     ["mend", other] => :link(read_node(other, ids), :clear)
     else => fail expected(
       "one of `detour TRIP via ROAD`, `short-turn TRIP at STOP`, `cancel TRIP`, `lift TRIP`, "
-        + "`crash`, `crash-on-save`, `restart`, `out-of-range`, `in-range`, `cut NAME`, "
-        + "`slow NAME by 5m` and `mend NAME`",
+        + "`lift-detour TRIP`, `lift-short-turn TRIP`, `crash`, `crash-on-save`, `restart`, "
+        + "`out-of-range`, `in-range`, `cut NAME`, `slow NAME by 5m` and `mend NAME`",
       words.join(" "),
     )
   }
@@ -182,6 +184,8 @@ pub fn instruction_text(trip: Str, action: Action) -> Text {
     :short_turn(stop) => "short-turn {trip} at {stop}"
     :cancel => "cancel {trip}"
     :lift => "lift {trip}"
+    :lift_detour => "lift-detour {trip}"
+    :lift_short_turn => "lift-short-turn {trip}"
   }
 }
 

@@ -42,6 +42,8 @@ test "each kind of event" {
   expect event("08:00 south short-turn 7A at Töölö").change == issue("7A", :short_turn("Töölö"))
   expect event("08:00 south cancel 7A").change == issue("7A", :cancel)
   expect event("08:00 south lift 7A").change == issue("7A", :lift)
+  expect event("08:00 south lift-detour 7A").change == issue("7A", :lift_detour)
+  expect event("08:00 south lift-short-turn 7A").change == issue("7A", :lift_short_turn)
   expect event("08:00 12 crash-on-save").change == :crash_on_save
   expect event("08:00 12 restart").change == :restart
   expect event("08:00 12 out-of-range").change == :out_of_range
@@ -86,6 +88,13 @@ test "a mistake is reported with its line" {
   expect complaint("08:00 12 cut 12") == "`12` has no link to itself"
   expect complaint("08:00 north detour 7A via").starts_with("expected one of `detour TRIP via")
   expect complaint("08:00 north cancel \u{1b}[2J") == "the line has a control character"
+}
+
+test "a lift of any kind names one trip, and comes from a room" {
+  lift = each("lift", "lift-detour", "lift-short-turn")
+  expect complaint("08:00 12 {lift} 7A") == "`12` is a bus, and only rooms give orders"
+  expect complaint("08:00 north {lift}").contains("`{lift} TRIP`")
+  expect complaint("08:00 north {lift} 7A 9B").contains("`{lift} TRIP`")
 }
 
 test "a comment after some names isn't taken for more rooms or buses" {
