@@ -61,7 +61,7 @@ test "a clash is listed, and every bus follows its winner" with scenarios {
       "7A    3 of 3  north#1 (detour 7A via Mill Street) and south#2 (short-turn 7A at Town Hall)\n"
     )
     expect result.stdout.contains(
-      "north, south  north#1 (detour 7A via Mill Street) beats south#1 (detour 7A via Quay)\n"
+      "north, south  open    north#1 (detour 7A via Mill Street) beats south#1 (detour 7A via Quay)\n"
     )
   })
 }
@@ -80,8 +80,8 @@ test "a clash is listed even if neither room hears the other's order" with scena
       Trip  Buses   Following
       7A    2 of 2  north#1 (cancel 7A)
 
-      Clash at  Reported by  Orders
-      -         no room yet  north#1 (cancel 7A) beats south#1 (detour 7A via Mill Street)
+      Clash at  Reported by  Status  Orders
+      -         no room yet  open    north#1 (cancel 7A) beats south#1 (detour 7A via Mill Street)
 
       """)
   })
@@ -490,6 +490,136 @@ test "orders don't clash unless one's kind can end the other's" with scenarios {
     Arrivals: 0 held as early, 0 ignored as repeats.
     OK: no order was applied early or twice.
     OK: every node had every order by 09:10:22.
+
+    """
+  with_tool(() => {
+    expect run_perfectly(script) == CommandResult { stdout: expected }
+  })
+}
+
+test "a new short turn closes the clash of short turns, and leaves that of detours open"
+    with scenarios {
+  script = """
+    rooms north south
+    buses bus12
+    09:00 south out-of-range
+    09:01 north detour 7A via Mill Street
+    09:02 north short-turn 7A at Town Hall
+    09:03 south detour 7A via Quay
+    09:04 south short-turn 7A at the hospital
+    09:05 south in-range
+    09:10 south short-turn 7A at the hospital
+    """
+  expected = """
+    09:00:00 south * out-of-range
+    09:01:00 north issues north#1 (detour 7A via Mill Street)
+    09:01:01 bus12 applies north#1 (detour 7A via Mill Street)
+    09:02:00 north issues north#2 (short-turn 7A at Town Hall)
+    09:02:01 bus12 applies north#2 (short-turn 7A at Town Hall)
+    09:03:00 south issues south#1 (detour 7A via Quay)
+    09:04:00 south issues south#2 (short-turn 7A at the hospital)
+    09:05:00 south * in-range
+    09:05:02 north applies south#1 (detour 7A via Quay)
+    09:05:02 north applies south#2 (short-turn 7A at the hospital)
+    09:05:02 north reports a clash: north#1 (detour 7A via Mill Street) beats south#1 (detour 7A via Quay)
+    09:05:02 north reports a clash: north#2 (short-turn 7A at Town Hall) beats south#2 (short-turn 7A at the hospital)
+    09:05:03 south applies north#1 (detour 7A via Mill Street)
+    09:05:03 south applies north#2 (short-turn 7A at Town Hall)
+    09:05:03 south reports a clash: north#1 (detour 7A via Mill Street) beats south#1 (detour 7A via Quay)
+    09:05:03 south reports a clash: north#2 (short-turn 7A at Town Hall) beats south#2 (short-turn 7A at the hospital)
+    09:05:22 bus12 applies south#1 (detour 7A via Quay)
+    09:05:22 bus12 applies south#2 (short-turn 7A at the hospital)
+    09:10:00 south issues south#3 (short-turn 7A at the hospital)
+    09:10:01 north applies south#3 (short-turn 7A at the hospital)
+    09:10:01 bus12 applies south#3 (short-turn 7A at the hospital)
+    09:10:02 north ignores south#3, which it already has
+
+    Trip  Buses   Following
+    7A    1 of 1  north#1 (detour 7A via Mill Street) and south#3 (short-turn 7A at the hospital)
+
+    Clash at  Reported by   Status  Orders
+    09:05:02  north, south  open    north#1 (detour 7A via Mill Street) beats south#1 (detour 7A via Quay)
+    09:05:02  north, south  closed  north#2 (short-turn 7A at Town Hall) beats south#2 (short-turn 7A at the hospital)
+
+    Orders: 5 issued.
+    Radio: 77 sent, 0 repeated, 31 lost.
+    Arrivals: 0 held as early, 1 ignored as repeats.
+    OK: no order was applied early or twice.
+    OK: every node had every order by 09:10:01.
+
+    """
+  with_tool(() => {
+    expect run_perfectly(script, "--timeline") == CommandResult { stdout: expected }
+  })
+}
+
+test "a clash is closed by ending its winner, and the loser then takes effect" with scenarios {
+  script = """
+    rooms north south
+    buses bus12
+    09:00 south out-of-range
+    09:01 north cancel 7A
+    09:02 south detour 7A via Quay
+    09:03 north lift 9B
+    09:04 south detour 9B via Quay
+    09:05 south short-turn 9B at Town Hall
+    09:06 south in-range
+    09:10 north short-turn 7A at Town Hall
+    09:11 north lift-short-turn 9B
+    """
+  expected = """
+    Trip  Buses   Following
+    7A    1 of 1  south#1 (detour 7A via Quay) and north#3 (short-turn 7A at Town Hall)
+    9B    1 of 1  south#2 (detour 9B via Quay)
+
+    Clash at  Reported by   Status  Orders
+    09:06:02  north, south  closed  north#1 (cancel 7A) beats south#1 (detour 7A via Quay)
+    09:06:02  north, south  open    south#2 (detour 9B via Quay) beats north#2 (lift 9B)
+    09:06:02  north, south  closed  south#3 (short-turn 9B at Town Hall) beats north#2 (lift 9B)
+
+    Orders: 7 issued.
+    Radio: 86 sent, 0 repeated, 38 lost.
+    Arrivals: 0 held as early, 0 ignored as repeats.
+    OK: no order was applied early or twice.
+    OK: every node had every order by 09:11:01.
+
+    """
+  with_tool(() => {
+    expect run_perfectly(script) == CommandResult { stdout: expected }
+  })
+}
+
+test "a clash that no room has reported has a status too" with scenarios {
+  script = """
+    rooms north south
+    buses bus12
+    09:00 north cut south
+    09:00 south cut bus12
+    09:01 north detour 7A via Mill Street
+    09:02 south lift-detour 7A
+    09:03 south detour 7A via Mill Street
+    09:04 north detour 9B via Quay
+    09:05 south lift-detour 9B
+    09:06 south short-turn 9B at Town Hall
+    """
+  expected = """
+    Trip  Buses   Following
+    7A    1 of 1  north#1 (detour 7A via Mill Street)
+    9B    1 of 1  north#2 (detour 9B via Quay)
+
+    Clash at  Reported by  Status  Orders
+    -         no room yet  closed  north#1 (detour 7A via Mill Street) beats south#1 (lift-detour 7A)
+    -         no room yet  open    north#2 (detour 9B via Quay) beats south#3 (lift-detour 9B)
+
+    north is running, and has 2 of 6 orders.
+    south is running, and has 4 of 6 orders.
+    bus12 is running, and has 2 of 6 orders.
+
+    Orders: 6 issued.
+    Radio: 48 sent, 0 repeated, 40 lost.
+    Arrivals: 0 held as early, 0 ignored as repeats.
+    OK: no order was applied early or twice.
+    OK: every node had all the orders within its reach by 09:06:00.
 
     """
   with_tool(() => {

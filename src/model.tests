@@ -124,6 +124,15 @@ fn Model.clashes_among(self, orders: Set<OrderId>) -> Set<(OrderId, OrderId)> {
   pairs
 }
 
+fn Model.is_closed(self, winner: OrderId, loser: OrderId) -> Bool {
+  @given.any((id, later) => {
+    follows_lift = @given[loser].is_lift() and later.depends_on.has(loser)
+    @ends(id, winner)
+      or @ends(id, loser)
+      or (follows_lift and later.can_end(@given[winner]) and later.trip == @given[winner].trip)
+  })
+}
+
 // Whether the script leaves two nodes able to reach each other. The last word on each thing counts.
 fn ends_connected(scenario: Scenario, a: NodeId, b: NodeId) -> Bool {
   is_out_of_range = [a, b].any(node => {
@@ -190,7 +199,7 @@ fn expect_trips_listed(scenario: Scenario, model: Model, summary: Str) {
 
 // The user is told of every clash among all the orders that were given, whoever has heard them.
 fn expect_clashes_listed(scenario: Scenario, model: Model, summary: Str) {
-  var expected = List<(Text, List<Text>)>()
+  var expected = List<(Text, Text, List<Text>)>()
   for (winner, loser) in model.clashes_among(Set.of(model.given.keys())) {
     var reporters = List<Text>()
     for room, name in scenario.rooms {
@@ -199,11 +208,12 @@ fn expect_clashes_listed(scenario: Scenario, model: Model, summary: Str) {
 
     if reporters.is_empty() { reporters.push("no room yet") }
     orders = "{model.order_text(scenario, winner)} beats {model.order_text(scenario, loser)}"
-    expected.push((orders, reporters.sorted()))
+    status = if model.is_closed(winner, loser) { "closed" } else { "open" }
+    expected.push((orders, status, reporters.sorted()))
   }
 
   listed = table_rows(summary, "Clash at").map(row => {
-    (row[2], row[1].split_text(", ").map(name => Text(name)).sorted())
+    (row[3], row[2], row[1].split_text(", ").map(name => Text(name)).sorted())
   })
 
   expect listed.sorted() == expected.sorted()

@@ -16,6 +16,13 @@ pub fn VectorClock.count(self, room: RoomId) -> Size {
 
 pub fn VectorClock.has(self, id: OrderId) -> Bool { id.number <= @count(id.room) }
 
+pub fn VectorClock.add_all(edit self, other: VectorClock) {
+  claim every id: OrderId { @has(id) == ((old self).has(id) or other.has(id)) }
+
+  @counts.grow_to(other.counts.size, 0)
+  for room, count in other.counts { @counts[room] = max(@counts[room], count) }
+}
+
 pub type Action =
   | detour(via: Text)
   | short_turn(at: Text)

@@ -3,6 +3,7 @@ import unicode
 import ./audit { Breach, Findings, Pair }
 import ./clash { Clash }
 import ./cluster { Cluster }
+import ./decisions { Decisions }
 import ./node { NodeId }
 import ./order { Order, OrderId, SharedOrder }
 import ./scenario { Scenario }
@@ -66,6 +67,7 @@ fn Report.trips(self) -> Text {
 
 // Each clash once, with when it was first reported. Those that no room could report come last.
 fn Report.clashes(self) -> Text {
+  decisions = Decisions(@orders)
   var rows = Map<(OrderId, OrderId), List<Text>>()
   for entry in @cluster.timeline {
     :reported(clash) = entry.what else continue
@@ -74,17 +76,18 @@ fn Report.clashes(self) -> Text {
     if edit rows.get(pair) is some(row) {
       row[1].add(", {room}")
     } else {
-      rows[pair] = [time_text(entry.at), room, @clash_text(clash)]
+      rows[pair] = [time_text(entry.at), room, decisions.status(clash).name, @clash_text(clash)]
     }
   }
 
   by_id = Map.of(@orders, order => (order.id, order))
   for (a, b) in @findings.clashes {
     if rows.has((a, b)) or rows.has((b, a)) { continue }
-    rows[(a, b)] = ["-", "no room yet", @clash_text(clash.between(by_id[a], by_id[b]))]
+    unheard = clash.between(by_id[a], by_id[b])
+    rows[(a, b)] = ["-", "no room yet", decisions.status(unheard).name, @clash_text(unheard)]
   }
 
-  table_text(["Clash at", "Reported by", "Orders"], rows.values())
+  table_text(["Clash at", "Reported by", "Status", "Orders"], rows.values())
 }
 
 fn table_text(heading: List<Text>, rows: List<List<Text>>) -> Text {
