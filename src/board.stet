@@ -122,3 +122,53 @@ pub proof fn a_canceled_trip_stays_canceled(board: Board, order: SharedOrder) {
   require not is_ended(order, board.ledger.orders)
   claim board.in_force(order.trip) is [chosen] and chosen.action is :cancel
 }
+
+// Whatever a node goes on to apply, no trip follows an order that had been ended. A restart applies
+// the same orders again, so this covers that too.
+pub proof fn an_ended_order_never_comes_back(before: Board, after: Board, order: SharedOrder) {
+  require every applied in before.ledger.orders { after.ledger.orders.has(applied) }
+  require is_ended(order, before.ledger.orders)
+  claim not after.in_force(order.trip).has(order)
+}
+
+// Giving or lifting a short turn never sends a diverted bus down the blocked road.
+pub proof fn a_short_turn_leaves_the_detour(
+  before: Board,
+  after: Board,
+  order: SharedOrder,
+  trip: Str,
+) {
+  require after.ledger.orders == before.ledger.orders + [order]
+  require order.action is :short_turn(_) | :lift_short_turn
+  claim every followed in before.in_force(trip) {
+    if followed.action is :detour(_) { after.in_force(trip).has(followed) }
+  }
+}
+
+// Giving or lifting a detour never sends a bus on past the stop where it was to turn.
+pub proof fn a_detour_leaves_the_short_turn(
+  before: Board,
+  after: Board,
+  order: SharedOrder,
+  trip: Str,
+) {
+  require after.ledger.orders == before.ledger.orders + [order]
+  require order.action is :detour(_) | :lift_detour
+  claim every followed in before.in_force(trip) {
+    if followed.action is :short_turn(_) { after.in_force(trip).has(followed) }
+  }
+}
+
+// Lifting a detour or a short turn never puts a canceled trip back on the road.
+pub proof fn a_partial_lift_leaves_the_cancellation(
+  before: Board,
+  after: Board,
+  order: SharedOrder,
+  trip: Str,
+) {
+  require after.ledger.orders == before.ledger.orders + [order]
+  require order.action is :lift_detour | :lift_short_turn
+  claim every followed in before.in_force(trip) {
+    if followed.action is :cancel { after.in_force(trip) == [followed] }
+  }
+}

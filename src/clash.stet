@@ -110,3 +110,9 @@ pub proof fn later_orders_only_add_clashes(start: [SharedOrder], whole: [SharedO
     later_orders_only_add_clashes(start, whole[..whole.size - 1])
   }
 }
+
+// A lift loses every clash, so two lifts never clash.
+pub proof fn a_lift_never_wins(a: SharedOrder, b: SharedOrder) {
+  require is_clash(a, b)
+  claim between(a, b).winner.action is :detour(_) | :short_turn(_) | :cancel
+}
