@@ -12,9 +12,9 @@ of range for hours. No bus applies an order before those it depends on, or appli
     tmp/main run examples/outage.txt --timeline --seed 7
     tmp/main generate --rooms 4 --buses 50 --orders 300 | tmp/main run -
 
-`run` plays a script, and prints what the buses follow, the clashes, any orders that their rooms
-lost in a crash, and whether the rules held. The same script and seed always give the same run.
-`generate` prints the script of a random day. The first example's timeline is:
+`run` plays a script, and prints what the buses follow, the clashes and which are still open, any
+orders that their rooms lost in a crash, and whether the rules held. The same script and seed always
+give the same run. `generate` prints the script of a random day. The first example's timeline is:
 
     08:00:00 north * slow bus12 by 40m0s
     08:00:00 north issues north#1 (detour 7A via Mill Street)
@@ -48,6 +48,7 @@ An event is a time (`HH:MM` or `HH:MM:SS`, up to `999:59:59`), a node, and one o
 |-|-|
 | `detour TRIP via ROAD`, `short-turn TRIP at STOP`, `cancel TRIP` | A room gives an order |
 | `lift TRIP` | A room orders the trip back to its timetable |
+| `lift-detour TRIP`, `lift-short-turn TRIP` | A room lifts just the detour, or just the short turn |
 | `out-of-range`, `in-range` | The node loses or regains its radio |
 | `crash`, `restart` | The node loses all but its disk, or starts again from it |
 | `crash-on-save` | The node will crash in its next save, keeping none, some or all of it |
@@ -66,10 +67,30 @@ An event is a time (`HH:MM` or `HH:MM:SS`, up to `999:59:59`), a node, and one o
   that restarts every 30 seconds, and is out of range at the moment of each restart, only gets a
   poll through to one room. If that room is down, the bus stays behind until a restart's poll gets
   through or the restarts stop.
-- **Clashes.** An order replaces those that its room knew of for that trip. If several are left, a
-  cancellation beats a short turn, which beats a detour, which beats a lift, and then the room that's
-  listed first wins (src/board.stet). Each room reports a clash once it has both orders
-  (src/clash.stet). The summary also lists those that no room has reported, as "no room yet".
+- **What a trip follows.** An order stands at a node that has applied it, and nothing that ends it.
+  If a cancellation stands, the trip follows that alone. Otherwise it follows both its detour and
+  its short turn, where it has them. Among several of one kind, the room that's listed first wins
+  (src/board.stet). If none stands, the summary shows the last lift of any kind: one that no other
+  of the bus's orders for that trip depends on, from the room that's listed first.
+- **Clashes.** Two different orders for one trip, from rooms that were unaware of each other, clash
+  if either one's kind can end the other's. A cancellation always wins, a lift always loses, and
+  otherwise the room that's listed first wins. Losing doesn't end an order, so it takes effect if
+  the winner alone is ended. Each room reports a clash once it has both orders (src/clash.stet). The
+  summary also lists those that no room has reported, as "no room yet".
+- **Open and closed.** The summary calls a clash `closed` if any order issued in the run ends either
+  side. Where the loser is a lift, an order for that trip also closes it if it depends on the lift,
+  and its kind can end the winner. The rest are `open`, and need a decision (src/decisions.stet).
+
+An order ends those for its trip that its room had issued or applied beforehand, but only these
+kinds. They stay ended, even once the order that ended them is ended too.
+
+| Order | Can end |
+|-|-|
+| `detour` | detours, cancellations |
+| `short-turn` | short turns, cancellations |
+| `cancel`, `lift` | detours, short turns, cancellations |
+| `lift-detour` | detours |
+| `lift-short-turn` | short turns |
 
 src/radio.stet, src/machine.stet and src/cluster.stet are the simulation. It keeps the whole run in
 memory: a day with 8 rooms, 1,000 buses and 5,000 orders takes about 8 seconds and 800 MB. The
@@ -83,11 +104,18 @@ poll.
 - A node never applies an order before those it depends on, and never applies one twice.
 - It only applies orders that it issued, was sent or had saved. It drops none that it's sent, unless
   it crashes, and it applies a held order as soon as it has all that the order depends on.
-- A trip never follows an order once the node has applied one that lifted or replaced it.
-- Two nodes that have applied the same orders follow the same one for each trip.
-- A trip stays canceled until a room that knew of the cancellation gives it another order.
+- A trip follows what "What a trip follows" says, and never an order once the node has applied one
+  that ends it.
+- Two nodes that have applied the same orders follow the same ones for each trip.
+- A trip that follows a detour still follows it after a short turn is given or lifted alone, and the
+  reverse.
+- A trip stays canceled until a room that knew of the cancellation ends it, which `lift-detour` and
+  `lift-short-turn` never do.
 - A room's list of clashes has every clash among the orders that it has applied, once, and nothing
-  else. A restart finds the same list.
+  else. A restart finds the same list. A lift never wins one.
+
+**Proved of a clash's status:** it's what "Open and closed" says, for the orders that it's worked out
+from. Collecting the run's orders, and printing the status, are only tested.
 
 **Proved of catching up,** between a node and one room (src/catching_up.stet):
 - A node that polls as many times as there are rooms has polled every other room, whatever it hears
@@ -113,18 +141,22 @@ poll.
 out of memory. They don't show that polls ever get through, or put the pairs together into a whole
 cluster that catches up. Nodes tell orders apart by room and number, and that no two orders share
 those is left to the audit. So is copying each report of a clash into the timeline. That the
-simulated clock never goes back is only tested.
+simulated clock never goes back is only tested. The claims share the code's table of what each order
+can end. Beyond what's said above of pairs, cancellations and lifts, that table is only tested.
 
 **Checked on every run,** by an audit that uses neither the vector clocks nor the cluster's own test
 for stopping (src/audit.stet). A breach fails the run.
 - No node applied an order early, twice, or without its room having saved it.
-- Running nodes that end with the same orders follow the same one for each trip.
+- Running nodes that end with the same orders follow the same ones for each trip, both the detour
+  and the short turn.
 - Each running room reported every clash among its orders, and no node reported one twice or wrongly.
+  The audit has its own table of which kinds clash.
 - Each running node ends with the same orders as each running room that the script leaves in reach.
 
 **Only tested:** that the simulation passes each message and 30-second tick to its node, and a
 restart's polls to the radio, that a new order is sent to everyone at once, which order wins a clash
-(but for a cancellation), and the radio, scripts, report and the audit itself. Generated runs with
-crashes and outages are compared with a slow model that's written from the spec, and judges catching
-up for itself (src/model.tests). So is what their summaries say of trips, clashes, nodes that are
-behind, and what became of each order in the script.
+(but for a cancellation or a lift), that a tie goes to the room that's listed first, and the radio,
+scripts, report and the audit itself. Generated runs with crashes and outages are compared with a
+slow model that's written from the spec, and judges catching up for itself (src/model.tests). So is
+what their summaries say of trips, clashes and their status, nodes that are behind, and what became
+of each order in the script.
