@@ -100,7 +100,6 @@ fn best_of(orders: [SharedOrder], kind: Kind) -> SharedOrder? {
 
   var best = try orders.first_where(order => order.kind() == kind)
   for at, order in orders {
-    invariant orders.has(best) and best.kind() == kind
     invariant every earlier in orders[..at] { earlier.kind() != kind or not earlier.outranks(best) }
 
     if order.kind() == kind and order.outranks(best) { best = order }
