@@ -104,8 +104,8 @@ poll.
 - A node never applies an order before those it depends on, and never applies one twice.
 - It only applies orders that it issued, was sent or had saved. It drops none that it's sent, unless
   it crashes, and it applies a held order as soon as it has all that the order depends on.
-- A trip follows what "What a trip follows" says, and never an order once the node has applied one
-  that ends it.
+- A trip follows a standing cancellation alone, or else a standing detour and short turn where it has
+  them, or else a last lift. It never follows an order once the node has applied one that ends it.
 - Two nodes that have applied the same orders follow the same ones for each trip.
 - A trip that follows a detour still follows it after a short turn is given or lifted alone, and the
   reverse.
