@@ -1,7 +1,11 @@
 # Notes
 
 ## Open questions
-None.
+- **May a call bring orders for other trips?** The ticket has a room read out only the phoned trip's
+  orders, and the bus apply them all. But after `detour 9B via Quay` and then `cancel 7A`, a bus that
+  has neither can't apply the cancellation alone without breaking rule 1, or hold it without
+  breaking rule 9. So the room also reads out the orders that the trip's depend on, if the bus has
+  neither applied them nor is holding them, and no others. After a long outage, that can be many.
 
 ## Rules that must always hold
 1. No bus applies an order before every order that its room had issued or applied beforehand.
@@ -19,14 +23,17 @@ None.
    named.
 8. Giving or lifting a short turn alone never ends a detour, nor the reverse. Neither `lift-detour`
    nor `lift-short-turn` ends a cancellation.
+9. After a call between a running room and a bus that stays running, the bus has applied every order
+   that the room has for that trip.
+10. A phoned order survives a restart, and isn't applied again when the radio brings it.
 
 ## Other rules
 - Every bus applies every order, for all trips, since an order can depend on one for another trip.
 - A bus that's catching up applies the orders that it missed one after another, so it may follow a
   detour for a moment, until the lift that comes after it arrives.
-- Buses don't pass orders to each other, so while no room is within reach, a bus stays as it is. If
-  two rooms clash and then stay down, buses that heard different sides follow different orders, and
-  the run passes, with those buses listed as behind.
+- Buses don't pass orders to each other, so a bus stays as it is while no room is within reach or
+  phones it. If two rooms clash and then stay down, buses that heard different sides follow
+  different orders, and the run passes, with those buses listed as behind.
 - A cancellation ends the detour and the short turn that its room knew of. So if a short turn then
   puts the trip back on the road, the detour has to be given again.
 - A lift ends only the orders that its room knew of, so a detour that another room gave meanwhile
@@ -45,8 +52,13 @@ None.
   section just above the totals, and counts them last, unless there are none.
 - Orders that a node was sent, and didn't save before it crashed, can be fetched again. The timeline
   says how many there were, and they aren't listed or counted as lost.
-- A room that's down skips the script's orders and crashes. One that's only out of range still
+- A room that's down skips the script's orders, calls and crashes. One that's only out of range still
   gives orders. Restarting a running node reboots it, and calls off a `crash-on-save`.
+- A call isn't an order, so it takes no number, and isn't counted as issued, skipped or lost.
+- A call goes one way. The room doesn't read out orders that it's only holding, and learns nothing
+  from the bus, which may later hand the phoned orders to other rooms by radio.
+- If a call releases a held order for its trip, that order is read out too, so it's also shown and
+  counted as an ignored repeat, as it would be in a radio message.
 - The polls at a restart are sent once, and are counted and lost like any other. A reboot sends them
   too, but the start of a run doesn't. They take no turn from the polls every 30 seconds, whose
   times a restart doesn't move, and whose turns it begins again.
