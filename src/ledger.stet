@@ -182,6 +182,24 @@ pub fn Ledger.unseen_by(self, clock: VectorClock, limit: Size) -> List<SharedOrd
   unseen
 }
 
+// The orders that whoever has `clock` needs, to bring one trip up as far as `newest`: that trip's
+// own, and all that they depend on. They're oldest first, so they can be applied in turn.
+pub fn Ledger.needed_for_trip(self, newest: Order, clock: VectorClock) -> List<SharedOrder> {
+  require @has(newest.id)
+
+  var needed = List<SharedOrder>(), depended_on = VectorClock { counts: [] }
+  end = @positions[newest.id.room][newest.id.number - 1] + 1
+  for at in reverse @first_unseen_by(clock)..end {
+    order = @orders[at]
+    if not clock.has(order.id) and (order.trip == newest.trip or depended_on.has(order.id)) {
+      needed.push(order)
+      depended_on.add_all(order.after)
+    }
+  }
+
+  needed.reversed()
+}
+
 // The position of the oldest order that `clock` lacks, or the end if it has them all. Most polls
 // lack little or nothing, so this saves reading the whole ledger for each.
 pub fn Ledger.first_unseen_by(self, clock: VectorClock) -> Size {

@@ -41,6 +41,9 @@ pub spec fn Message.only_carries(self, known: [SharedOrder]) -> Bool {
 
 pub data Envelope { to: NodeId, message: Message }
 
+// What a room tells a bus by phone. It isn't a Message, so it can't go by radio.
+pub data Call { trip: Text, orders: List<SharedOrder> }
+
 // The host has to save `applied`, in order, before it acts on any of it or sends anything.
 // Otherwise a bus that crashed could apply an order again, and a room could reuse a number.
 pub data Step {
@@ -58,7 +61,7 @@ pub type Node {
   pub readonly board: Board,
   // What a room reports to its controllers, oldest first. A restart finds them again.
   pub readonly clashes: List<Clash> = [],
-  // A room's applied orders by trip, so that it needn't search them all for a clash.
+  // A room's applied orders by trip, so that it needn't search them all for a clash or a call.
   by_trip: Map<Text, List<SharedOrder>> = Map(),
   // Orders that came early. These aren't saved, so a crash loses them.
   waiting: Map<OrderId, SharedOrder> = Map(),
@@ -293,6 +296,24 @@ fn Node.answer_poll(self, from: NodeId, theirs: VectorClock) -> List<Envelope> {
   unseen = @board.ledger.unseen_by(theirs, orders_per_message)
   if unseen.is_empty() and @board.ledger.has_all(theirs) { return [] }
   [Envelope { to: from, message: :catch_up(unseen, @board.ledger.clock()) }]
+}
+
+// What a room reads out when it phones a bus that has applied `theirs`. The bus can't apply the
+// trip's orders without those that they depend on, so these come too, whatever their trips.
+pub fn Node.read_out(self, trip: Str, theirs: VectorClock) -> Call {
+  require @roster.is_room(@id)
+
+  newest = @by_trip.get(trip)?.last() else return Call { trip, orders: [] }
+  Call { trip, orders: @board.ledger.needed_for_trip(newest, theirs) }
+}
+
+// A bus takes a call's orders as it would one message's, but sends nothing.
+pub fn Node.answer_call(edit self, call: Call) -> Step {
+  var step = @accept(call.orders)
+
+  // Another trip's order needn't be read out if the bus was holding it, so it isn't a repeat.
+  step.ignored.retain(order => order.trip == call.trip)
+  step
 }
 
 // Applies the orders that are ready, along with any that were waiting for them, and holds the rest.

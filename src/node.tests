@@ -191,3 +191,52 @@ test "a room that crashed before it could report a clash does so when it restart
   room = Node.start(north, roster, [detour(), cancel])
   expect room.clashes == [Clash { winner: cancel, loser: detour() }]
 }
+
+// What the bus does when north, which has applied these orders, phones it about 7A.
+fn phone(edit node: Node, norths: [SharedOrder]) -> Step {
+  node.answer_call(Node.start(north, roster, norths).read_out("7A", node.board.ledger.clock()))
+}
+
+test "a call brings the trip's orders that the bus lacks, in the order that the room got them" {
+  souths = order_from(south, [0, 0])
+  cancel = order_from(north, [1, 1])
+  var node = Node.start(bus, roster, [])
+  expect phone(edit node, [souths, detour()]) == Step { applied: [souths, detour()] }
+  expect phone(edit node, [souths, detour(), cancel]) == Step { applied: [cancel] }
+  expect phone(edit node, [souths, detour(), cancel]) == Step {}
+}
+
+test "a call about a trip that the room has no orders for brings nothing" {
+  var node = Node.start(bus, roster, [])
+  expect phone(edit node, [order_from(north, [0, 0], trip: "9")]) == Step {}
+}
+
+test "a call brings another trip's order only if one for its own trip depends on it" {
+  needed = order_from(south, [0, 0], trip: "9")
+  unrelated = order_from(north, [0, 0], trip: "9")
+  cancel = order_from(south, [0, 1])
+  later = order_from(north, [1, 2], trip: "9")
+  var node = Node.start(bus, roster, [])
+  expect phone(edit node, [needed, unrelated, cancel, later]) == Step { applied: [needed, cancel] }
+}
+
+test "a call isn't limited to the size of a radio message" {
+  var node = Node.start(bus, roster, [])
+  expect phone(edit node, backlog(100)) == Step { applied: backlog(100) }
+}
+
+test "a held order that a call releases is only a repeat if it's for the call's trip" {
+  trip = each("7A", "9")
+  held = order_from(north, [1, 0], trip: trip)
+  orders: List<SharedOrder> = [detour(), held, order_from(north, [2, 0])]
+  var node = Node.start(bus, roster, [])
+  _ = node.receive(north, :orders([held]))
+  expect phone(edit node, orders)
+    == Step { applied: orders, ignored: if trip == "7A" { [held] } else { [] } }
+}
+
+test "a room doesn't read out an order that it's only holding" {
+  var room = Node.start(north, roster, [])
+  _ = room.receive(south, :orders([lift()]))
+  expect room.read_out("7A", VectorClock { counts: [0, 0] }).orders == []
+}
