@@ -49,6 +49,7 @@ An event is a time (`HH:MM` or `HH:MM:SS`, up to `999:59:59`), a node, and one o
 | `detour TRIP via ROAD`, `short-turn TRIP at STOP`, `cancel TRIP` | A room gives an order |
 | `lift TRIP` | A room orders the trip back to its timetable |
 | `lift-detour TRIP`, `lift-short-turn TRIP` | A room lifts just the detour, or just the short turn |
+| `phone BUS TRIP` | A room rings a bus, which applies that trip's orders at once |
 | `out-of-range`, `in-range` | The node loses or regains its radio |
 | `crash`, `restart` | The node loses all but its disk, or starts again from it |
 | `crash-on-save` | The node will crash in its next save, keeping none, some or all of it |
@@ -67,6 +68,11 @@ An event is a time (`HH:MM` or `HH:MM:SS`, up to `999:59:59`), a node, and one o
   that restarts every 30 seconds, and is out of range at the moment of each restart, only gets a
   poll through to one room. If that room is down, the bus stays behind until a restart's poll gets
   through or the restarts stop.
+- **Phone calls.** The room reads out the trip's orders that it has issued or applied and the bus
+  hasn't, in the order that it got them. Along with them go the orders that they depend on and the bus
+  lacks, even for other trips, so that none is applied early. The bus takes them as one message, so
+  `crash-on-save` can strike. A call takes no time and doesn't use the radio, so it gets through any
+  outage. If the bus is down, nothing comes of it.
 - **What a trip follows.** An order stands at a node that has applied it, and nothing that ends it.
   If a cancellation stands, the trip follows that alone. Otherwise it follows both its detour and
   its short turn, where it has them. Among several of one kind, the room that's listed first wins

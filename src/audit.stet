@@ -257,7 +257,7 @@ fn is_caught_up(scenario: Scenario, endings: [Ending]) -> Bool {
         is_cut[(event.node, to)] = link is :cut
         is_cut[(to, event.node)] = link is :cut
       }
-      :issue(_) | :crash | :crash_on_save | :restart => {}
+      :issue(_) | :phone(_, _) | :crash | :crash_on_save | :restart => {}
     }
   }
 

@@ -140,7 +140,7 @@ fn Cluster.deliver(edit self, due: Duration) {
 fn Cluster.perform(edit self, event: Event) {
   id = event.node
   edit machine = @machines[id]
-  if machine.node is none and event.change is :issue(_) | :crash | :crash_on_save {
+  if machine.node is none and event.change is :issue(_) | :phone(_, _) | :crash | :crash_on_save {
     @record(id, :refused(Frozen.of(event.change)))
     return
   }
@@ -149,6 +149,11 @@ fn Cluster.perform(edit self, event: Event) {
   match event.change {
     :issue(instruction) => {
       @drive(id, :instruction(instruction))
+      return
+    }
+    :phone(bus, trip) => {
+      @record(id, :changed(Frozen.of(event.change)))
+      @phone(id, bus, trip)
       return
     }
     :crash => machine.crash()
@@ -161,6 +166,14 @@ fn Cluster.perform(edit self, event: Event) {
 
   @record(id, :changed(Frozen.of(event.change)))
   @publish(id, outcome)
+}
+
+// A call takes no time, and doesn't use the radio.
+fn Cluster.phone(edit self, room: NodeId, bus: NodeId, trip: Str) {
+  caller = @machines[room].node else return
+  driver = @machines[bus].node else return
+  call = caller.read_out(trip, driver.board.ledger.clock())
+  @drive(bus, :call(call))
 }
 
 // Gives a machine something to do.

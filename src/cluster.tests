@@ -164,6 +164,40 @@ test "a detour and a short turn that are given at once both stand, through resta
   expect cluster.reports(north) == 0 and cluster.reports(south) == 0
 }
 
+test "a phoned cancellation is applied at once, after the order that it depends on" (seed: Int) {
+  cluster = played(
+    """
+      08:00 bus12 out-of-range
+      08:01 south detour 9B via Quay
+      09:00 north cancel 7A
+      09:01 north cancel 9B
+      09:05 north phone bus12 7A
+      """,
+    seed,
+  )
+  expect cluster.history(bus12) == [(south, 1), (north, 1)]
+  expect cluster.follows(bus12) == [:cancel]
+}
+
+test "a bus that crashes while saving a call gets the rest from the next" (seed: Int) {
+  events = """
+    08:00 bus12 out-of-range
+    08:01 north detour 7A via Quay
+    08:02 north detour 9B via Quay
+    08:03 north cancel 7A
+    08:04 bus12 crash-on-save
+    08:04 north phone bus12 55
+    08:05 north phone bus12 7A
+    """
+  crashed = played(events, seed)
+  crash = crashed.timeline.last() else panic("the run has events")
+  expect crash.at == 8h + 5m and crash.node == bus12
+  expect crash.what == :crashed_on_save(3 - crashed.history(bus12).size)
+
+  again = played(events + "\n08:06 bus12 restart\n08:07 north phone bus12 7A", seed)
+  expect again.history(bus12) == [(north, 1), (north, 2), (north, 3)]
+}
+
 test "a room that's down gives no orders" {
   cluster = played("08:00 north crash\n08:01 north cancel 7A\n08:02 north restart", 1)
   expect cluster.timeline[1].what is :refused(_)

@@ -3,10 +3,10 @@
 import random
 import ./clash { Clash }
 import ./ledger { is_history }
-import ./node { Message, Node, NodeId, Roster, Step, clashes_to_report }
+import ./node { Call, Message, Node, NodeId, Roster, Step, clashes_to_report }
 import ./order { Instruction, SharedOrder }
 
-pub type Input = poll_timer | message(from: NodeId, Message) | instruction(Instruction)
+pub type Input = poll_timer | message(from: NodeId, Message) | instruction(Instruction) | call(Call)
 
 // What a crash while saving cost.
 pub type Loss =
@@ -92,6 +92,7 @@ pub fn Machine.handle(edit self, input: Input, edit luck: random.Rng) -> Outcome
     :poll_timer => node.poll()
     :message(from, message) => node.receive(from, message)
     :instruction(instruction) => node.issue(instruction)
+    :call(call) => node.answer_call(call)
   }
 
   if @will_crash_on_save and not step.applied.is_empty() {

@@ -5,6 +5,7 @@ import ./radio { Conditions, Link }
 
 pub type Change =
   | issue(Instruction)
+  | phone(bus: NodeId, trip: Text)
   | crash
   | crash_on_save  // The node will crash partway through its next save.
   | restart

@@ -103,6 +103,16 @@ fn read_event(words: [Str], ids: Map<Text, NodeId>, room_count: Size) -> Event {
     fail Invalid { message: "`{name}` is a bus, and only rooms give orders" }
   }
 
+  if change is :phone(bus, _) {
+    if node >= room_count {
+      fail Invalid { message: "`{name}` is a bus, and only rooms make calls" }
+    }
+
+    if bus < room_count {
+      fail Invalid { message: "`{words[3]}` is a room, and only buses take calls" }
+    }
+  }
+
   if change is :link(to, _) and to == node {
     fail Invalid { message: "`{name}` has no link to itself" }
   }
@@ -118,6 +128,7 @@ fn read_change(words: [Str], ids: Map<Text, NodeId>) -> Change {
     ["lift", trip] => issue(trip, :lift)
     ["lift-detour", trip] => issue(trip, :lift_detour)
     ["lift-short-turn", trip] => issue(trip, :lift_short_turn)
+    ["phone", bus, trip] => :phone(read_node(bus, ids), trip)
     ["crash"] => :crash
     ["crash-on-save"] => :crash_on_save
     ["restart"] => :restart
@@ -128,8 +139,9 @@ fn read_change(words: [Str], ids: Map<Text, NodeId>) -> Change {
     ["mend", other] => :link(read_node(other, ids), :clear)
     else => fail expected(
       "one of `detour TRIP via ROAD`, `short-turn TRIP at STOP`, `cancel TRIP`, `lift TRIP`, "
-        + "`lift-detour TRIP`, `lift-short-turn TRIP`, `crash`, `crash-on-save`, `restart`, "
-        + "`out-of-range`, `in-range`, `cut NAME`, `slow NAME by 5m` and `mend NAME`",
+        + "`lift-detour TRIP`, `lift-short-turn TRIP`, `phone BUS TRIP`, `crash`, "
+        + "`crash-on-save`, `restart`, `out-of-range`, `in-range`, `cut NAME`, `slow NAME by 5m` "
+        + "and `mend NAME`",
       words.join(" "),
     )
   }
@@ -192,6 +204,7 @@ pub fn instruction_text(trip: Str, action: Action) -> Text {
 pub fn change_text(scenario: Scenario, change: Change) -> Text {
   match change {
     :issue(instruction) => instruction_text(instruction.trip, instruction.action)
+    :phone(bus, trip) => "phone {scenario.name(bus)} {trip}"
     :crash => "crash"
     :crash_on_save => "crash-on-save"
     :restart => "restart"

@@ -44,6 +44,7 @@ test "each kind of event" {
   expect event("08:00 south lift 7A").change == issue("7A", :lift)
   expect event("08:00 south lift-detour 7A").change == issue("7A", :lift_detour)
   expect event("08:00 south lift-short-turn 7A").change == issue("7A", :lift_short_turn)
+  expect event("08:00 south phone 14 7A").change == :phone(3, "7A")
   expect event("08:00 12 crash-on-save").change == :crash_on_save
   expect event("08:00 12 restart").change == :restart
   expect event("08:00 12 out-of-range").change == :out_of_range
@@ -95,6 +96,16 @@ test "a lift of any kind names one trip, and comes from a room" {
   expect complaint("08:00 12 {lift} 7A") == "`12` is a bus, and only rooms give orders"
   expect complaint("08:00 north {lift}").contains("`{lift} TRIP`")
   expect complaint("08:00 north {lift} 7A 9B").contains("`{lift} TRIP`")
+}
+
+test "a call is from a room to a bus, about one trip" {
+  expect complaint("08:00 14 phone 12 7A") == "`14` is a bus, and only rooms make calls"
+  expect complaint("08:00 12 phone north 7A") == "`12` is a bus, and only rooms make calls"
+  expect complaint("08:00 north phone south 7A") == "`south` is a room, and only buses take calls"
+  expect complaint("08:00 north phone north 7A") == "`north` is a room, and only buses take calls"
+  expect complaint("08:00 north phone 16 7A") == "there's no room or bus named `16`"
+  words = each("", "12", "7A", "12 7A 9B")
+  expect complaint("08:00 north phone {words}").contains("`phone BUS TRIP`")
 }
 
 test "a comment after some names isn't taken for more rooms or buses" {
