@@ -1,19 +1,23 @@
 // Compares whole runs with a slow model that's written from the spec's words. The model keeps, for
 // each order, the set of all that its room had issued or applied, and has no vector clocks.
+import random
 import ./audit
 import ./cluster { Cluster }
+import ./generate { City }
 import ./node { NodeId }
 import ./order { Action, Instruction, OrderId }
 import ./radio { Conditions }
 import ./report { Report }
 import ./scenario { Change, Event, Scenario }
 import ./script { instruction_text, time_text }
+import ./timeline { Entry }
 
 data Given { room: NodeId, trip: Text, action: Action, depends_on: Set<OrderId> }
 
 type Model {
   given: Map<OrderId, Given> = Map(),
-  applied: List<Set<OrderId>>,              // for each node
+  applied: List<Set<OrderId>>,  // for each node, oldest first
+  held: List<Set<OrderId>>,  // for each node, all that it has held since it last started
   reported: List<Set<(OrderId, OrderId)>>,  // for each node, as (winner, loser)
   down: Set<NodeId> = Set(),
 }
@@ -21,8 +25,17 @@ type Model {
 // Replays a timeline, and checks each order as it's applied.
 fn Model.of(cluster: Cluster) -> Model {
   nodes = cluster.machines.size
-  var model = Model { applied: List.filled(nodes, Set()), reported: List.filled(nodes, Set()) }
-  for entry in cluster.timeline {
+  var model = Model {
+    applied: List.filled(nodes, Set()),
+    held: List.filled(nodes, Set()),
+    reported: List.filled(nodes, Set()),
+  }
+
+  for at, entry in cluster.timeline {
+    if entry.what is :changed(change) and change is :phone(bus, trip) {
+      model.expect_call(entry.node, bus, trip, lines_of_call(cluster.timeline[at..]))
+    }
+
     edit applied = model.applied[entry.node]
     match entry.what {
       :issued(order) => {
@@ -43,6 +56,7 @@ fn Model.of(cluster: Cluster) -> Model {
         expect not applied.has(order.id)
         applied.add(order.id)
       }
+      :held(order) => model.held[entry.node].add(order.id)
       :reported(clash) => {
         pair = (clash.winner.id, clash.loser.id)
         expect not model.reported[entry.node].has(pair)
@@ -54,12 +68,70 @@ fn Model.of(cluster: Cluster) -> Model {
       }
       :refused(_) => expect model.down.has(entry.node)
       :changed(change) if change is :crash => model.down.add(entry.node)
-      :changed(change) if change is :restart => _ = model.down.swap_remove(entry.node)
+      :changed(change) if change is :restart => {
+        _ = model.down.swap_remove(entry.node)
+        model.held[entry.node] = Set()
+      }
       else => {}
     }
   }
 
   model
+}
+
+// The lines that follow a call, up to the next event or moment. No radio here is instant.
+fn lines_of_call(from_call: [Entry]) -> [Entry] {
+  end = from_call[1..].find_where(entry => {
+    entry.at != from_call[0].at or entry.what is :changed(_) | :refused(_) | :issued(_) | :lost(_)
+  })
+
+  from_call[1..][..end else from_call.size - 1]
+}
+
+// A call brings the trip's orders that the bus hasn't applied, and whatever else they need.
+fn Model.expect_call(self, room: NodeId, bus: NodeId, trip: Str, lines: [Entry]) {
+  expect not @down.has(room)
+  unapplied = @applied[room].keys().filter(id => not @applied[bus].has(id))
+  own = unapplied.filter(id => @given[id].trip == trip)
+  if @down.has(bus) or own.is_empty() {
+    expect lines.is_empty()
+    return
+  }
+
+  read_out = unapplied.filter(id => {
+    own.has(id) or (not @held[bus].has(id) and own.any(other => @given[other].depends_on.has(id)))
+  })
+
+  var has = @applied[bus]
+  has.extend(read_out)
+  while @held[bus].keys()
+        .first_where(id => { not has.has(id) and has.has_all(@given[id].depends_on) })
+      is some(released) {
+    has.add(released)
+  }
+
+  expect has.has_all(Set.of(own))
+  due = has.difference(@applied[bus])
+  var applied = List<OrderId>(), ignored = List<OrderId>(), unsaved = 0
+  for line in lines {
+    expect line.node == bus
+    match line.what {
+      :applied(order) => applied.push(order.id)
+      :ignored(order) => ignored.push(order.id)
+      :crashed_on_save(count) => unsaved = count
+      else => expect false
+    }
+  }
+
+  expect due.has_all(Set.of(applied)) and applied.size + unsaved == due.size
+
+  // A held order is applied as soon as it can be, and the rest as the room got them.
+  fresh = read_out.filter(id => not @held[bus].has(id))
+  applied_fresh = applied.filter(id => not @held[bus].has(id))
+  expect applied_fresh[..] == fresh.first_items(applied_fresh.size)
+
+  has_crashed = lines.any(line => line.what is :crashed_on_save(_))
+  expect ignored == if has_crashed { [] } else { read_out.filter(id => @held[bus].has(id)) }
 }
 
 // The lowest wins a tie-break.
@@ -240,7 +312,8 @@ fn expect_laggards_listed(scenario: Scenario, model: Model, summary: Str) {
 fn expect_orders_accounted_for(scenario: Scenario, cluster: Cluster, report: Report) {
   orders = scenario.events.filter(event => event.change is :issue(_))
   lines = cluster.timeline.map(entry => report.timeline_line(entry)).filter(line => {
-    line.contains(" issues") or (line.contains(" skipped: ") and not line.contains(": crash"))
+    is_order = not line.contains(": crash") and not line.contains(": phone ")
+    line.contains(" issues") or (line.contains(" skipped: ") and is_order)
   })
 
   expect lines.size == orders.size
@@ -310,6 +383,7 @@ pub fn expect_rules_hold(scenario: Scenario) {
 
 // With so few of each thing, generated events often meet.
 type Room = Int where 0 <= it < 3
+type Bus = Int where 3 <= it < 5
 type AnyNode = Int where 0 <= it < 5
 type Trip = first | second
 type Kind = quay | abbey | town_hall | hospital | cancel | lift | lift_detour | lift_short_turn
@@ -318,6 +392,7 @@ type Pause = no_time | seconds | minutes | hours
 type Move =
   | order(Room, Trip, Kind)
   | everyone_orders(Kind, Kind, Kind)
+  | phone(Room, Bus, Trip)
   | crash(AnyNode)
   | crash_on_save(AnyNode)
   | restart(AnyNode)
@@ -358,6 +433,7 @@ fn changes(move: Move) -> List<(NodeId, Change)> {
       (1, issue(:first, b)),
       (2, issue(:first, c)),
     ]
+    :phone(room, bus, trip) => [(room, :phone(bus, trip.name))]
     :crash(node) => [(node, :crash)]
     :crash_on_save(node) => [(node, :crash_on_save)]
     :restart(node) => [(node, :restart)]
@@ -409,6 +485,21 @@ test "once all is mended, every node has every order" (moves: Moves, weather: We
   }
 
   expect_rules_hold(scenario)
+}
+
+// The moves above seldom leave a bus holding orders, or far behind, just as it's phoned.
+test "every rule holds through a busy day of calls" (rooms: Room, seed: Int) {
+  city = City { rooms: rooms + 1, buses: 2, trips: 3, orders: 60, hours: 1, seed }
+  var day = generate.scenario(city), rng = random.new(seed)
+  day.conditions = Conditions { loss: 60, max_delay: 5m }
+  for _ in 0..40 {
+    change: Change = :phone(city.rooms + rng.below(2), "trip{rng.between(1, 3)}")
+    day.events.push(Event { at: rng.below(3600) * 1s, node: rng.below(city.rooms), change })
+  }
+
+  day.events.sort_by(event => event.at)
+  expect script.parse(script.write(day)) == day
+  expect_rules_hold(day)
 }
 
 // How a room stands toward a node that keeps restarting. The largest backlog takes three messages.
