@@ -102,7 +102,8 @@ src/radio.stet, src/machine.stet and src/cluster.stet are the simulation. It kee
 memory: a day with 8 rooms, 1,000 buses and 5,000 orders takes about 8 seconds and 800 MB. The
 orders that rooms give for one trip while out of touch are compared in pairs, so thousands of those
 cost much more. So do thousands of orders in one minute, as nearly all arrive early and prompt a
-poll.
+poll. A call looks through the room's orders from the oldest that the bus lacks to the trip's newest,
+so 50,000 calls that each pass over 50,000 unrelated orders take about 40 seconds.
 
 ## What's proved, and what isn't
 **Proved of a node,** for any messages in any order:
