@@ -170,6 +170,17 @@ fn Cluster.perform(edit self, event: Event) {
 
 // A call takes no time, and doesn't use the radio.
 fn Cluster.phone(edit self, room: NodeId, bus: NodeId, trip: Str) {
+  claim identical(@radio, old @radio) and @now == old @now
+
+  // A bus that stays running has saved every order that the room has for the trip.
+  claim if @machines[room].node is not none and @machines[bus].node is not none {
+    every order in @machines[room].disk {
+      if order.trip == trip {
+        any saved in @machines[bus].disk { saved.id == order.id }
+      }
+    }
+  }
+
   caller = @machines[room].node else return
   driver = @machines[bus].node else return
   call = caller.read_out(trip, driver.board.ledger.clock())

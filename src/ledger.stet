@@ -182,14 +182,71 @@ pub fn Ledger.unseen_by(self, clock: VectorClock, limit: Size) -> List<SharedOrd
   unseen
 }
 
+// Whether each order depends only on those that `clock` has, and those before it in the list.
+pub spec fn can_follow(orders: [SharedOrder], clock: VectorClock) -> Bool {
+  every at, order in orders {
+    every id: OrderId {
+      if order.after.has(id) {
+        clock.has(id) or any earlier in 0..at { orders[earlier].id == id }
+      }
+    }
+  }
+}
+
 // The orders that whoever has `clock` needs, to bring one trip up as far as `newest`: that trip's
 // own, and all that they depend on. They're oldest first, so they can be applied in turn.
 pub fn Ledger.needed_for_trip(self, newest: Order, clock: VectorClock) -> List<SharedOrder> {
   require @has(newest.id)
+  claim every order in result { @orders.has(order) and not clock.has(order.id) }
+  claim can_follow(result, clock)
+
+  // None of the trip's orders is left out.
+  claim every last, found in @orders {
+    if found.id == newest.id {
+      every at in 0..=last {
+        if @orders[at].trip == newest.trip { clock.has(@orders[at].id) or result.has(@orders[at]) }
+      }
+    }
+  }
+
+  // Another trip's order only comes if a later one depends on it.
+  claim every at, order in result {
+    order.trip == newest.trip
+      or any later in at + 1..result.size { result[later].depends_on(order) }
+  }
 
   var needed = List<SharedOrder>(), depended_on = VectorClock { counts: [] }
+  start = @first_unseen_by(clock)
   end = @positions[newest.id.room][newest.id.number - 1] + 1
-  for at in reverse @first_unseen_by(clock)..end {
+  if end <= start { return [] }
+  for at in reverse start..end {
+    invariant every order in needed { @orders.has(order) and not clock.has(order.id) }
+    invariant every done in at..end {
+      if @orders[done].trip == newest.trip {
+        clock.has(@orders[done].id) or needed.has(@orders[done])
+      }
+    }
+
+    invariant every index, order in needed {
+      every id: OrderId {
+        if order.after.has(id) {
+          clock.has(id)
+            or (any older in index + 1..needed.size { needed[older].id == id })
+            or (depended_on.has(id) and any earlier in 0..at { @orders[earlier].id == id })
+        }
+      }
+    }
+
+    invariant every id: OrderId {
+      if depended_on.has(id) {
+        any order in needed { order.after.has(id) }
+      }
+    }
+
+    invariant every index, order in needed {
+      order.trip == newest.trip or any newer in 0..index { needed[newer].depends_on(order) }
+    }
+
     order = @orders[at]
     if not clock.has(order.id) and (order.trip == newest.trip or depended_on.has(order.id)) {
       needed.push(order)

@@ -69,6 +69,17 @@ pub fn Machine.handle(edit self, input: Input, edit luck: random.Rng) -> Outcome
     }
   }
 
+  // A bus that stays running saves all that it's read out, and a call puts nothing on the air.
+  claim if input is :call(call) and old @node is some(before) and @node is not none {
+    if call.suits(@roster, before.board.ledger.clock()) {
+      every order in call.orders {
+        any saved in @disk { saved.id == order.id }
+      }
+    }
+  }
+
+  claim if input is :call(_) { result.step.sends.is_empty() }
+
   // A running room saves the order that it's given, or else says that it lost it.
   claim if input is :instruction(given) and old @node is not none {
     result.loss == :own_order(given)

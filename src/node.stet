@@ -4,7 +4,7 @@ part catching_up
 
 import ./board { Board }
 import ./clash { Clash, clashes_among, for_trip, is_clash }
-import ./ledger { Ledger, is_history }
+import ./ledger { Ledger, can_follow, is_history }
 import ./order { Instruction, Order, OrderId, RoomId, SharedOrder, VectorClock }
 
 // How often a host should call `Node.poll`.
@@ -43,6 +43,11 @@ pub data Envelope { to: NodeId, message: Message }
 
 // What a room tells a bus by phone. It isn't a Message, so it can't go by radio.
 pub data Call { trip: Text, orders: List<SharedOrder> }
+
+// Whether a bus that has applied `clock` could apply all of the call's orders in turn.
+pub spec fn Call.suits(self, roster: Roster, clock: VectorClock) -> Bool {
+  can_follow(@orders, clock) and every order in @orders { roster.is_room(order.id.room) }
+}
 
 // The host has to save `applied`, in order, before it acts on any of it or sends anything.
 // Otherwise a bus that crashed could apply an order again, and a room could reuse a number.
@@ -302,6 +307,16 @@ fn Node.answer_poll(self, from: NodeId, theirs: VectorClock) -> List<Envelope> {
 // trip's orders without those that they depend on, so these come too, whatever their trips.
 pub fn Node.read_out(self, trip: Str, theirs: VectorClock) -> Call {
   require @roster.is_room(@id)
+  claim result.trip == trip and result.suits(@roster, theirs)
+  claim every order in result.orders { @applied().has(order) and not theirs.has(order.id) }
+  claim every order in @applied() {
+    if order.trip == trip { theirs.has(order.id) or result.orders.has(order) }
+  }
+
+  claim every at, order in result.orders {
+    order.trip == trip
+      or any later in at + 1..result.orders.size { result.orders[later].depends_on(order) }
+  }
 
   newest = @by_trip.get(trip)?.last() else return Call { trip, orders: [] }
   Call { trip, orders: @board.ledger.needed_for_trip(newest, theirs) }
@@ -309,6 +324,16 @@ pub fn Node.read_out(self, trip: Str, theirs: VectorClock) -> Call {
 
 // A bus takes a call's orders as it would one message's, but sends nothing.
 pub fn Node.answer_call(edit self, call: Call) -> Step {
+  claim @applied() == (old self).applied() + result.applied and result.sends.is_empty()
+  claim every order in result.applied { call.orders.has(order) or (old self).holds(order) }
+  claim every order: SharedOrder {
+    if @holds(order) { call.orders.has(order) or (old self).holds(order) }
+  }
+
+  claim if call.suits(@roster, (old @board).ledger.clock()) {
+    every order in call.orders { @board.ledger.has(order.id) }
+  }
+
   var step = @accept(call.orders)
 
   // Another trip's order needn't be read out if the bus was holding it, so it isn't a repeat.
@@ -330,9 +355,22 @@ fn Node.accept(edit self, orders: [SharedOrder]) -> Step {
 
   claim every order in orders { @has_heard(order.id) }
   claim if (old self).holds_nothing_ready() { @holds_nothing_ready() }
+  claim result.sends.is_empty()
 
+  // None is held if they come in turn.
+  claim if can_follow(orders, (old @board).ledger.clock())
+      and every order in orders { @roster.is_room(order.id.room) } {
+    every order in orders { @board.ledger.has(order.id) }
+  }
+
+  spec are_in_turn = can_follow(orders, @board.ledger.clock())
+    and every order in orders { @roster.is_room(order.id.room) }
   var step = Step {}
   for at, order in orders {
+    invariant if are_in_turn {
+      every earlier in orders[..at] { @board.ledger.has(earlier.id) }
+    }
+
     invariant every earlier in orders[..at] { @has_heard(earlier.id) }
     invariant if at == 0 { step.applied.is_empty() and identical(self, old self) }
     invariant if at > 0 and (old @board).ledger.is_ready(orders[0]) {
