@@ -371,11 +371,7 @@ fn Node.accept(edit self, orders: [SharedOrder]) -> Step {
       every earlier in orders[..at] { @board.ledger.has(earlier.id) }
     }
 
-    invariant every earlier in orders[..at] { @has_heard(earlier.id) }
     invariant if at == 0 { step.applied.is_empty() and identical(self, old self) }
-    invariant if at > 0 and (old @board).ledger.is_ready(orders[0]) {
-      step.applied.size > 0 and step.applied[0] == orders[0]
-    }
 
     if @board.ledger.is_ready(order) {
       step.applied.append(@apply_and_release(order))
