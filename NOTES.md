@@ -2,8 +2,8 @@
 
 ## Open questions
 - **May a call bring orders for other trips?** The ticket has a room read out only the phoned trip's
-  orders, and the bus apply them all. But after `detour 9B via Quay` and then `cancel 7A`, a bus that
-  has neither can't apply the cancellation alone without breaking rule 1, or hold it without
+  orders, and the bus apply them all. But after `detour 9B via Quay` and then `cancel 7A`, a bus
+  that has neither can't apply the cancellation alone without breaking rule 1, or hold it without
   breaking rule 9. So the room also reads out the orders that the trip's depend on, if the bus has
   neither applied them nor is holding them, and no others. After a long outage, that can be many.
 
@@ -52,8 +52,8 @@
   section just above the totals, and counts them last, unless there are none.
 - Orders that a node was sent, and didn't save before it crashed, can be fetched again. The timeline
   says how many there were, and they aren't listed or counted as lost.
-- A room that's down skips the script's orders, calls and crashes. One that's only out of range still
-  gives orders. Restarting a running node reboots it, and calls off a `crash-on-save`.
+- A room that's down skips the script's orders, calls and crashes. One that's only out of range
+  still gives orders. Restarting a running node reboots it, and calls off a `crash-on-save`.
 - A call isn't an order, so it takes no number, and isn't counted as issued, skipped or lost.
 - A call goes one way. The room doesn't read out orders that it's only holding, and learns nothing
   from the bus, which may later hand the phoned orders to other rooms by radio.

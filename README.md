@@ -69,10 +69,10 @@ An event is a time (`HH:MM` or `HH:MM:SS`, up to `999:59:59`), a node, and one o
   poll through to one room. If that room is down, the bus stays behind until a restart's poll gets
   through or the restarts stop.
 - **Phone calls.** The room reads out the trip's orders that it has issued or applied and the bus
-  hasn't, in the order that it got them. Along with them go the orders that they depend on and the bus
-  lacks, even for other trips, so that none is applied early. The bus takes them as one message, so
-  `crash-on-save` can strike. A call takes no time and doesn't use the radio, so it gets through any
-  outage. If the bus is down, nothing comes of it.
+  hasn't, in the order that it got them. Along with them go the orders that they depend on and the
+  bus lacks, even for other trips, so that none is applied early. The bus takes them as one message,
+  so `crash-on-save` can strike. A call takes no time and doesn't use the radio, so it gets through
+  any outage. If the bus is down, nothing comes of it.
 - **What a trip follows.** An order stands at a node that has applied it, and nothing that ends it.
   If a cancellation stands, the trip follows that alone. Otherwise it follows both its detour and
   its short turn, where it has them. Among several of one kind, the room that's listed first wins
@@ -133,6 +133,17 @@ from. Collecting the run's orders, and printing the status, are only tested.
   the polls are sent in turn or at a restart, whatever else the two hear, whatever other polls are
   lost, and however often either restarts, even while a poll or a reply is on its way.
 
+**Proved of a call:**
+- A bus that stays running ends it having saved every order that the running room has for that trip.
+  The rules for a node and its disk cover phoned orders too, so none is applied early, lost in a
+  restart or applied again.
+- The room only reads out orders that it has and the bus hasn't applied, and one for another trip
+  only if a later one in the call depends on it.
+- It takes no time, and leaves the radio as it was.
+
+That a script's `phone` makes the call, that the orders come as the room got them, and what the
+timeline and the totals show of a call, are only tested.
+
 **Proved of the simulation,** through any crashes and restarts (src/machine.stet, src/cluster.stet):
 - A running node has applied exactly the orders on its disk. A disk never loses an order, and never
   has one early or twice, so a node can always be restarted from it.
@@ -163,7 +174,7 @@ for stopping (src/audit.stet). A breach fails the run.
 **Only tested:** that the simulation passes each message and 30-second tick to its node, and a
 restart's polls to the radio, that a new order is sent to everyone at once, which order wins a clash
 (but for a cancellation or a lift), that a tie goes to the room that's listed first, and the radio,
-scripts, report and the audit itself. Generated runs with crashes and outages are compared with a
-slow model that's written from the spec, and judges catching up for itself (src/model.tests). So is
-what their summaries say of trips, clashes and their status, nodes that are behind, and what became
-of each order in the script.
+scripts, report and the audit itself. Generated runs with crashes, outages and calls are compared
+with a slow model that's written from the spec, and judges catching up for itself (src/model.tests).
+So is what their summaries say of trips, clashes and their status, nodes that are behind, and what
+became of each order in the script.
