@@ -128,21 +128,25 @@ from. Collecting the run's orders, and printing the status, are only tested.
 - A node that polls as many times as there are rooms has polled every other room, whatever it hears
   meanwhile. A restart begins the turns again.
 - A restart polls every other room, once each and in the order that they're listed.
-- If it lacks N of the room's orders, it has them all once N polls of that room and their replies
-  have got through. Likewise it hands the room the orders that the room lacks. That holds whether
-  the polls are sent in turn or at a restart, whatever else the two hear, whatever other polls are
-  lost, and however often either restarts, even while a poll or a reply is on its way.
+- A node that lacks N of the room's orders has them all after at most N round trips, one after
+  another. A round trip is a poll of that room and its replies, all of which get through. The room
+  gets the orders that it lacks from the node in the same way.
+- Other radio messages, lost polls and restarts of either node, at any moment, don't change that.
+
+It isn't proved that any poll gets through, how long catching up takes, or that a whole cluster
+catches up. On a slow link, many polls overlap and bring the same orders. A bus that's out of range
+each time that it polls the only running room stays behind, even if it's in range in between.
 
 **Proved of a call:**
 - A bus that stays running ends it having saved every order that the running room has for that trip.
   The rules for a node and its disk cover phoned orders too, so none is applied early, lost in a
   restart or applied again.
-- The room only reads out orders that it has and the bus hasn't applied, and one for another trip
-  only if a later one in the call depends on it.
-- It takes no time, and leaves the radio as it was.
+- The room only reads out orders that it has, and leaves out those that it's told the bus has
+  applied. It reads out one for another trip only if a later one in the call depends on it.
+- A call takes no time, and leaves the radio as it was.
 
-That a script's `phone` makes the call, that the orders come as the room got them, and what the
-timeline and the totals show of a call, are only tested.
+The rest of a call is only tested: that a script's `phone` makes it, that the room is told all that
+the bus has applied, that the orders come as the room got them, and what the timeline and totals show.
 
 **Proved of the simulation,** through any crashes and restarts (src/machine.stet, src/cluster.stet):
 - A running node has applied exactly the orders on its disk. A disk never loses an order, and never
@@ -155,12 +159,12 @@ timeline and the totals show of a call, are only tested.
 - A run only stops once each running node has the same orders as each running room that the radio
   says it can reach, or after more than a day with no progress.
 
-**Where the proofs stop.** They cover calls that return, so they don't rule out a panic or running
-out of memory. They don't show that polls ever get through, or put the pairs together into a whole
-cluster that catches up. Nodes tell orders apart by room and number, and that no two orders share
-those is left to the audit. So is copying each report of a clash into the timeline. That the
-simulated clock never goes back is only tested. The claims share the code's table of what each order
-can end. Beyond what's said above of pairs, cancellations and lifts, that table is only tested.
+**Where the proofs stop:**
+- They don't rule out the program stopping with a panic, or running out of memory.
+- Nodes tell orders apart by room and number. Only the audit below checks that no two orders share
+  those, and that each report of a clash reaches the timeline.
+- They take the table of what each order can end from the code, so they could miss a mistake in it.
+  Apart from the rules above that name a kind of order, that table is only tested.
 
 **Checked on every run,** by an audit that uses neither the vector clocks nor the cluster's own test
 for stopping (src/audit.stet). A breach fails the run.
@@ -171,10 +175,13 @@ for stopping (src/audit.stet). A breach fails the run.
   The audit has its own table of which kinds clash.
 - Each running node ends with the same orders as each running room that the script leaves in reach.
 
-**Only tested:** that the simulation passes each message and 30-second tick to its node, and a
-restart's polls to the radio, that a new order is sent to everyone at once, which order wins a clash
-(but for a cancellation or a lift), that a tie goes to the room that's listed first, and the radio,
-scripts, report and the audit itself. Generated runs with crashes, outages and calls are compared
-with a slow model that's written from the spec, and judges catching up for itself (src/model.tests).
-So is what their summaries say of trips, clashes and their status, nodes that are behind, and what
-became of each order in the script.
+**Only tested:**
+- The simulation passes each order in the script, each message and each 30-second tick to its node,
+  and all that a node sends to the radio. Its clock never goes back.
+- A new order is sent to everyone at once.
+- Between orders of one kind, the room that's listed first wins.
+- The radio, reading scripts, the report and the audit itself.
+
+Generated runs with crashes, outages and calls are compared with a slow model that's written from
+the spec, and judges catching up for itself (src/model.tests). So is what their summaries say of
+trips, clashes and their status, nodes that are behind, and what became of each order in the script.
