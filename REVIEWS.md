@@ -57,3 +57,70 @@ Each of these was seen, and could hurt a user. None breaks a rule as the project
 5. **Two limits that are already settled behave as described,** and both runs pass. A bus that's out
    of range for one second at each restart, every 30 seconds, stayed behind for four hours. Two
    buses that could each reach only one side of a clash ended on different orders.
+
+## 2027-01-06, at 9e22527
+**No bug found.** This looked where the review above didn't, and didn't check what's called proved.
+
+### What was tried
+- 2,000 generated days against builds from before the last two tickets. `generate` and runs without
+  calls print just what they did before calls came. Arrival times and radio counts are as they were
+  before pairs came, and a city day takes as long.
+- The same days run again, with their lines shuffled, with `--seed`, with each call made twice, and
+  with calls about an unknown trip. Nothing changed that shouldn't have.
+- Other line endings, invisible and wide characters, odd times and delays, names that are keywords,
+  a script twice over, a run piped into a run, a folder, closed input and output, and bad options.
+- The 1,000-bus day with 24,000 reboots, 20,000 calls, every bus down for 23 hours, 90% loss, 100%
+  repeats, long delays, and a last order six days later. A room with many clashes, rebooted 960
+  times. All passed, in under 25 seconds but for item 5.
+
+### For the owner to decide
+Each of these was seen, and each run passes. Unless it says otherwise, a script begins with
+`rooms north` and `buses bus12`.
+
+1. **A line that ends in a lone CR can swallow the next order, with no warning.** With
+   `08:00 north detour 7A via Quay\r08:05 north lift 7A`, one order is issued, and the bus follows
+   `detour 7A via Quay 08:05 north lift 7A`. With `# fire\r08:05 north cancel 7A`, none is. A form
+   feed does the same, and so does U+2028 in a comment. It isn't listed as a bug since README.md
+   doesn't say what ends a line, and it takes mixed endings: a script with only CRs was refused.
+
+2. **A crash during a call can start a detour that the same call lifts.** With `seed 2`, the bus saves
+   the detour and not the lift. It follows that detour from its restart until 17:00:24, and would
+   have been right without the call. The ticket allows a crash here, but as in item 2 above, this is
+   far longer than NOTES.md's "for a moment".
+
+       07:00 bus12 out-of-range
+       08:00 north detour 7A via Quay
+       08:01 north lift 7A
+       08:59 bus12 crash-on-save
+       09:00 north phone bus12 7A
+       09:01 bus12 restart
+       17:00 bus12 in-range
+
+3. **The summary doesn't name an order that was saved in a crash and never sent.** Take
+   `08:00 north detour 7A via Quay`, `08:10 north crash-on-save` and `08:11 north cancel 7A`. With
+   `seed 1` the cancellation is lost, and named. With `seed 2` it's kept, but north stays down, so
+   the bus is no better off. The summary only says that it "has 1 of 2 orders". An order like that
+   also turns a clash `closed`, though no running node has it.
+
+4. **A room catches up from a bus by only 32 orders for each turn of the bus's polls,** even on a
+   perfect radio. Here bus12 alone has r1's 1,000 orders, and r2 and bus14 have them at 11:08:29.
+   If r1 doesn't crash, they have them at 09:01:31. In bash:
+
+       { printf 'rooms r1 r2 r3 r4 r5 r6 r7 r8\nbuses bus12 bus14\n'
+         printf 'loss 0%%\nrepeat 0%%\ndelay 1s to 1s\n'
+         printf '07:00 r%s crash\n' {2..8}
+         printf '08:00 r1 cancel t%s\n' {1..1000}
+         printf '07:00 bus14 out-of-range\n09:00 bus14 in-range\n09:00 r2 restart\n09:00 r1 crash\n'
+       } | tmp/main run -
+
+5. **Long delays take about ten times the memory that README.md gives.** Add `delay 1s to 40m` to
+   `generate --rooms 8 --buses 1000 --trips 2000 --orders 5000 --hours 24`, and it takes 52 seconds
+   and 7 GB, without `--timeline`. With `delay 1s to 2h`, it takes 72 seconds and 8 GB.
+
+6. **Two ways to write a script that means something else.** After `23:50 north cancel N1`, the line
+   `00:10 north lift N1` happens first, so the trip stays canceled. It has to be `24:10`, which
+   README.md only hints at. And `slow` on a link that's `cut` mends the cut, so orders get through.
+
+7. **NOTES.md says a little too much of a crash:** that the timeline says how many orders a node was
+   sent and didn't save. A bus that's holding an early order when it gets a plain `crash` forgets it
+   with no count. It does fetch the order again.
