@@ -784,6 +784,99 @@ test "a call releases a held order" with scenarios {
   })
 }
 
+test "a call that brings another trip's detour brings its lift too" with scenarios {
+  script = """
+    rooms north south
+    buses bus12
+    07:00 bus12 out-of-range
+    08:00 north detour 9B via Quay
+    08:01 north cancel 7A
+    08:02 north lift 9B
+    09:00 north phone bus12 7A
+    17:00 bus12 in-range
+    """
+  expected = """
+    07:00:00 bus12 * out-of-range
+    08:00:00 north issues north#1 (detour 9B via Quay)
+    08:00:01 south applies north#1 (detour 9B via Quay)
+    08:01:00 north issues north#2 (cancel 7A)
+    08:01:01 south applies north#2 (cancel 7A)
+    08:02:00 north issues north#3 (lift 9B)
+    08:02:01 south applies north#3 (lift 9B)
+    09:00:00 north * phone bus12 7A
+    09:00:00 bus12 applies north#1 (detour 9B via Quay)
+    09:00:00 bus12 applies north#2 (cancel 7A)
+    09:00:00 bus12 applies north#3 (lift 9B)
+    17:00:00 bus12 * in-range
+
+    Trip  Buses   Following
+    7A    1 of 1  north#2 (cancel 7A)
+    9B    1 of 1  north#3 (lift 9B)
+
+    Orders: 3 issued.
+    Radio: 3,608 sent, 0 repeated, 1,203 lost.
+    Arrivals: 0 held as early, 0 ignored as repeats.
+    OK: no order was applied early or twice.
+    OK: every node had every order by 09:00:00.
+
+    """
+  with_tool(() => {
+    expect run_perfectly(script, "--timeline") == CommandResult { stdout: expected }
+  })
+}
+
+test "a call brings what ends a held order that it releases, and so on" with scenarios {
+  script = """
+    rooms north
+    buses bus12
+    08:00:00 bus12 out-of-range
+    08:00:01 north cancel 7A
+    08:00:02 bus12 in-range
+    08:00:02 north detour 9B via Quay
+    08:00:03 bus12 out-of-range
+    08:01:00 north short-turn 31 at Town Hall
+    08:02:00 north lift 9B
+    08:03:00 north lift-short-turn 31
+    08:04:00 north detour 31 via Mill Street
+    08:05:00 north phone bus12 7A
+    """
+  expected = """
+    08:00:00 bus12 * out-of-range
+    08:00:01 north issues north#1 (cancel 7A)
+    08:00:02 bus12 * in-range
+    08:00:02 north issues north#2 (detour 9B via Quay)
+    08:00:03 bus12 holds north#2, which came early
+    08:00:03 bus12 * out-of-range
+    08:01:00 north issues north#3 (short-turn 31 at Town Hall)
+    08:02:00 north issues north#4 (lift 9B)
+    08:03:00 north issues north#5 (lift-short-turn 31)
+    08:04:00 north issues north#6 (detour 31 via Mill Street)
+    08:05:00 north * phone bus12 7A
+    08:05:00 bus12 applies north#1 (cancel 7A)
+    08:05:00 bus12 applies north#2 (detour 9B via Quay)
+    08:05:00 bus12 applies north#3 (short-turn 31 at Town Hall)
+    08:05:00 bus12 applies north#4 (lift 9B)
+    08:05:00 bus12 applies north#5 (lift-short-turn 31)
+
+    Trip  Buses   Following
+    31    1 of 1  north#5 (lift-short-turn 31)
+    7A    1 of 1  north#1 (cancel 7A)
+    9B    1 of 1  north#4 (lift 9B)
+
+    bus12 is out of range, and has 5 of 6 orders.
+
+    Orders: 6 issued.
+    Radio: 20 sent, 0 repeated, 17 lost.
+    Arrivals: 1 held as early, 0 ignored as repeats.
+    OK: no order was applied early or twice.
+    OK: every node had all the orders within its reach by 08:05:00.
+
+    """
+  with_tool(() => {
+    expect run_perfectly(script, "--timeline") == CommandResult { stdout: expected }
+  })
+}
+
 test "a call to a bus that's down comes to nothing, and a room that's down skips it"
     with scenarios {
   script = """
