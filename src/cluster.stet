@@ -181,6 +181,16 @@ fn Cluster.phone(edit self, room: NodeId, bus: NodeId, trip: Str) {
     }
   }
 
+  // It isn't left with an order from the call, and without one that the room has to end it.
+  claim if @machines[room].node is not none and @machines[bus].node is not none {
+    every order in @machines[room].disk {
+      is_new = @machines[bus].has_saved(order.id) and not (old @machines)[bus].has_saved(order.id)
+      every later in @machines[room].disk {
+        if is_new and later.ends(order) { @machines[bus].has_saved(later.id) }
+      }
+    }
+  }
+
   caller = @machines[room].node else return
   driver = @machines[bus].node else return
   call = caller.read_out(trip, driver.board.ledger.clock())

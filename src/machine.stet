@@ -4,7 +4,7 @@ import random
 import ./clash { Clash }
 import ./ledger { is_history }
 import ./node { Call, Message, Node, NodeId, Roster, Step, clashes_to_report }
-import ./order { Instruction, SharedOrder }
+import ./order { Instruction, OrderId, SharedOrder }
 
 pub type Input = poll_timer | message(from: NodeId, Message) | instruction(Instruction) | call(Call)
 
@@ -53,6 +53,10 @@ pub fn Machine.new(id: NodeId, roster: Roster) -> Machine {
   claim result.node is not none and result.disk.is_empty()
 
   Machine { id, roster, node: Node.start(id, roster, []) }
+}
+
+pub spec fn Machine.has_saved(self, id: OrderId) -> Bool {
+  any saved in @disk { saved.id == id }
 }
 
 // Runs the node for one step, and saves it. An order takes effect at the moment that it's saved.

@@ -88,7 +88,8 @@ fn lines_of_call(from_call: [Entry]) -> [Entry] {
   from_call[1..][..end else from_call.size - 1]
 }
 
-// A call brings the trip's orders that the bus hasn't applied, and whatever else they need.
+// A call brings the trip's orders that the bus hasn't applied. For each order that the bus then
+// applies, even a held one, it brings what that depends on and what ends it.
 fn Model.expect_call(self, room: NodeId, bus: NodeId, trip: Str, lines: [Entry]) {
   expect not @down.has(room)
   unapplied = @applied[room].keys().filter(id => not @applied[bus].has(id))
@@ -98,20 +99,20 @@ fn Model.expect_call(self, room: NodeId, bus: NodeId, trip: Str, lines: [Entry])
     return
   }
 
-  read_out = unapplied.filter(id => {
-    own.has(id) or (not @held[bus].has(id) and own.any(other => @given[other].depends_on.has(id)))
-  })
+  var due = Set.of(own)
+  loop {
+    has = @applied[bus].union(due)
+    released = @held[bus].keys().filter(id => has.has_all(@given[id].depends_on))
+    brought = unapplied.filter(id => {
+      due.any(other => @given[other].depends_on.has(id) or @ends(id, other))
+    })
 
-  var has = @applied[bus]
-  has.extend(read_out)
-  while @held[bus].keys()
-        .first_where(id => { not has.has(id) and has.has_all(@given[id].depends_on) })
-      is some(released) {
-    has.add(released)
+    more = (released + brought).filter(id => not has.has(id))
+    if more.is_empty() { break }
+    due.extend(more)
   }
 
-  expect has.has_all(Set.of(own))
-  due = has.difference(@applied[bus])
+  read_out = unapplied.filter(id => own.has(id) or (due.has(id) and not @held[bus].has(id)))
   var applied = List<OrderId>(), ignored = List<OrderId>(), unsaved = 0
   for line in lines {
     expect line.node == bus
@@ -489,11 +490,13 @@ test "once all is mended, every node has every order" (moves: Moves, weather: We
 
 // The moves above seldom leave a bus holding orders, or far behind, just as it's phoned.
 test "every rule holds through a busy day of calls" (rooms: Room, seed: Int) {
-  city = City { rooms: rooms + 1, buses: 2, trips: 3, orders: 60, hours: 1, seed }
+  // With more trips, a call more often stops short of the room's newest orders.
+  trips = each(3, 15)
+  city = City { rooms: rooms + 1, buses: 2, trips, orders: 60, hours: 1, seed }
   var day = generate.scenario(city), rng = random.new(seed)
   day.conditions = Conditions { loss: 60, max_delay: 5m }
   for _ in 0..40 {
-    change: Change = :phone(city.rooms + rng.below(2), "trip{rng.between(1, 3)}")
+    change: Change = :phone(city.rooms + rng.below(2), "trip{rng.between(1, trips)}")
     day.events.push(Event { at: rng.below(3600) * 1s, node: rng.below(city.rooms), change })
   }
 

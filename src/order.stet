@@ -67,6 +67,10 @@ pub fn Order.kind(self) -> Kind { @action.kind() }
 
 pub fn Order.depends_on(self, other: Order) -> Bool { @after.has(other.id) }
 
+pub fn Order.ends(self, other: Order) -> Bool {
+  @trip == other.trip and @depends_on(other) and can_end(@action, other.kind())
+}
+
 // When rooms clash, the order that runs less of the trip wins.
 pub table severity(kind: Kind) -> Int {
   :lift       => 0
