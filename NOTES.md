@@ -1,11 +1,7 @@
 # Notes
 
 ## Open questions
-- **May a call bring orders for other trips?** The ticket has a room read out only the phoned trip's
-  orders, and the bus apply them all. But after `detour 9B via Quay` and then `cancel 7A`, a bus
-  that has neither can't apply the cancellation alone without breaking rule 1, or hold it without
-  breaking rule 9. So the room also reads out the orders that the trip's depend on, if the bus has
-  neither applied them nor is holding them, and no others. After a long outage, that can be many.
+None.
 
 ## Rules that must always hold
 1. No bus applies an order before every order that its room had issued or applied beforehand.
@@ -26,6 +22,8 @@
 9. After a call between a running room and a bus that stays running, the bus has applied every order
    that the room has for that trip.
 10. A phoned order survives a restart, and isn't applied again when the radio brings it.
+11. If a bus stays running through a call, no order that it applied in that call still stands if the
+    room has one that ends it.
 
 ## Other rules
 - Every bus applies every order, for all trips, since an order can depend on one for another trip.
@@ -59,6 +57,10 @@
   from the bus, which may later hand the phoned orders to other rooms by radio.
 - If a call releases a held order for its trip, that order is read out too, so it's also shown and
   counted as an ignored repeat, as it would be in a radio message.
+  A held order for another trip isn't, even if it ends one that the call brings.
+- A call doesn't bring what ends an order that the bus had applied before it, unless that's needed
+  for another reason. So a bus that crashes in a call may keep another trip's detour without its
+  lift, until the radio or a call about that trip brings it.
 - The polls at a restart are sent once, and are counted and lost like any other. A reboot sends them
   too, but the start of a run doesn't. They take no turn from the polls every 30 seconds, whose
   times a restart doesn't move, and whose turns it begins again.

@@ -69,10 +69,11 @@ An event is a time (`HH:MM` or `HH:MM:SS`, up to `999:59:59`), a node, and one o
   poll through to one room. If that room is down, the bus stays behind until a restart's poll gets
   through or the restarts stop.
 - **Phone calls.** The room reads out the trip's orders that it has issued or applied and the bus
-  hasn't, in the order that it got them. Along with them go the orders that they depend on and the
-  bus lacks, even for other trips, so that none is applied early. The bus takes them as one message,
-  so `crash-on-save` can strike. A call takes no time and doesn't use the radio, so it gets through
-  any outage. If the bus is down, nothing comes of it.
+  hasn't. For each order that the bus will apply, including a held one that's released, it adds those
+  that the order depends on and all that it has that end it, even for other trips. Those bring more
+  in the same way, and nothing else comes (src/call.stet). The bus takes them as one message, in the
+  order that the room got them, so `crash-on-save` may keep only part. A call takes no time and
+  doesn't use the radio, so it gets through any outage. If the bus is down, nothing comes of it.
 - **What a trip follows.** An order stands at a node that has applied it, and nothing that ends it.
   If a cancellation stands, the trip follows that alone. Otherwise it follows both its detour and
   its short turn, where it has them. Among several of one kind, the room that's listed first wins
@@ -102,8 +103,8 @@ src/radio.stet, src/machine.stet and src/cluster.stet are the simulation. It kee
 memory: a day with 8 rooms, 1,000 buses and 5,000 orders takes about 8 seconds and 800 MB. The
 orders that rooms give for one trip while out of touch are compared in pairs, so thousands of those
 cost much more. So do thousands of orders in one minute, as nearly all arrive early and prompt a
-poll. A call looks through the room's orders from the oldest that the bus lacks to the trip's newest,
-so 50,000 calls that each pass over 50,000 unrelated orders take about 40 seconds.
+poll. A call looks through the room's orders from the oldest that the bus lacks to the newest that
+it brings, so 50,000 calls that each pass over 50,000 unrelated orders take about 40 seconds.
 
 ## What's proved, and what isn't
 **Proved of a node,** for any messages in any order:
@@ -141,12 +142,15 @@ each time that it polls the only running room stays behind, even if it's in rang
 - A bus that stays running ends it having saved every order that the running room has for that trip.
   The rules for a node and its disk cover phoned orders too, so none is applied early, lost in a
   restart or applied again.
-- The room only reads out orders that it has, and leaves out those that it's told the bus has
-  applied. It reads out one for another trip only if a later one in the call depends on it.
+- If the room has an order that the bus applied in the call, and one that ends it, a bus that stays
+  running has saved that too.
+- The room only reads out orders that it has, in the order that it got them, and leaves out those
+  that it's told the bus has applied. No fewer would meet the rule under "Phone calls".
 - A call takes no time, and leaves the radio as it was.
 
 The rest of a call is only tested: that a script's `phone` makes it, that the room is told all that
-the bus has applied, that the orders come as the room got them, and what the timeline and totals show.
+the bus has applied, that it doesn't count on an order that stays held, and what the timeline and
+totals show.
 
 **Proved of the simulation,** through any crashes and restarts (src/machine.stet, src/cluster.stet):
 - A running node has applied exactly the orders on its disk. A disk never loses an order, and never

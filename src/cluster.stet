@@ -1,5 +1,7 @@
 // Plays a scenario. This is the nodes' host: it gives each a machine, a timer and the radio.
 import random
+import ./board { is_ended }
+import ./call { provides_for }
 import ./ledger { are_same_orders }
 import ./machine { Input, Machine, Outcome }
 import ./node { NodeId, Roster, poll_interval }
@@ -186,15 +188,28 @@ fn Cluster.phone(edit self, room: NodeId, bus: NodeId, trip: Str) {
     every order in @machines[room].disk {
       is_new = @machines[bus].has_saved(order.id) and not (old @machines)[bus].has_saved(order.id)
       every later in @machines[room].disk {
-        if is_new and later.ends(order) { @machines[bus].has_saved(later.id) }
+        if is_new and is_ended(order, [later]) { @machines[bus].has_saved(later.id) }
       }
     }
   }
 
   caller = @machines[room].node else return
   driver = @machines[bus].node else return
-  call = caller.read_out(trip, driver.board.ledger.clock())
+  call = caller.read_out(trip, driver.heard())
+  spec goal = call.goal
+  prove every order in @machines[room].disk {
+    if goal.has(order.id) and not @machines[bus].has_saved(order.id) {
+      provides_for(goal, order, @machines[room].disk)
+    }
+  }
+
   @drive(bus, :call(call))
+  prove every order in @machines[bus].disk { goal.has(order.id) }
+  prove if @machines[bus].node is not none {
+    every order in @machines[room].disk {
+      if goal.has(order.id) { @machines[bus].has_saved(order.id) }
+    }
+  }
 }
 
 // Gives a machine something to do.

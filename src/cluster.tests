@@ -164,18 +164,21 @@ test "a detour and a short turn that are given at once both stand, through resta
   expect cluster.reports(north) == 0 and cluster.reports(south) == 0
 }
 
-test "a phoned cancellation is applied at once, after the order that it depends on" (seed: Int) {
+test "a phoned cancellation is applied at once, with what it depends on and what ends that" (
+  seed: Int,
+) {
   cluster = played(
     """
       08:00 bus12 out-of-range
       08:01 south detour 9B via Quay
       09:00 north cancel 7A
       09:01 north cancel 9B
+      09:02 north cancel 31
       09:05 north phone bus12 7A
       """,
     seed,
   )
-  expect cluster.history(bus12) == [(south, 1), (north, 1)]
+  expect cluster.history(bus12) == [(south, 1), (north, 1), (north, 2)]
   expect cluster.follows(bus12) == [:cancel]
 }
 

@@ -57,6 +57,23 @@ pub proof fn a_history_can_be_cut(start: [SharedOrder], whole: [SharedOrder], ro
   claim is_history(start, room_count)
 }
 
+// A history can only get beyond a clock by way of an order that's ready at that clock.
+pub proof fn a_history_stays_within(orders: [SharedOrder], room_count: Int, clock: VectorClock) {
+  require is_history(orders, room_count)
+  require every order in orders {
+    if order.id.number == clock.count(order.id.room) + 1 { not clock.has_all(order.after) }
+  }
+
+  claim every order in orders { clock.has(order.id) }
+
+  last = orders.last() else return
+  a_history_stays_within(orders[..orders.size - 1], room_count, clock)
+  prove clock.has_all(last.after)
+  if last.id.number > 1 {
+    prove clock.has(OrderId { ..last.id, number: last.id.number - 1 })
+  }
+}
+
 pub fn Ledger.new(room_count: Size) -> Ledger {
   claim result.orders.is_empty() and result.room_count() == room_count
 
@@ -74,6 +91,13 @@ pub fn Ledger.has(self, id: OrderId) -> Bool {
   claim result == any order in @orders { order.id == id }
 
   id.number <= @count(id.room)
+}
+
+pub fn Ledger.get(self, id: OrderId) -> SharedOrder? {
+  claim every order in @orders { (order.id == id) == (result == order) }
+  claim if result is some(order) { @orders.has(order) }
+
+  if @has(id) { @orders[@positions[id.room][id.number - 1]] } else { none }
 }
 
 pub fn Ledger.has_all(self, clock: VectorClock) -> Bool {
@@ -193,68 +217,36 @@ pub spec fn can_follow(orders: [SharedOrder], clock: VectorClock) -> Bool {
   }
 }
 
-// The orders that whoever has `clock` needs, to bring one trip up as far as `newest`: that trip's
-// own, and all that they depend on. They're oldest first, so they can be applied in turn.
-pub fn Ledger.needed_for_trip(self, newest: Order, clock: VectorClock) -> List<SharedOrder> {
-  require @has(newest.id)
-  claim every order in result { @orders.has(order) and not clock.has(order.id) }
-  claim can_follow(result, clock)
+// The orders here that `goal` has and `clock` lacks, oldest first.
+pub fn Ledger.between(self, clock: VectorClock, goal: VectorClock) -> List<SharedOrder> {
+  claim result == @orders.filter(order => goal.has(order.id) and not clock.has(order.id))
+  claim if every order in result { goal.has_all(order.after) } { can_follow(result, clock) }
 
-  // None of the trip's orders is left out.
-  claim every last, found in @orders {
-    if found.id == newest.id {
-      every at in 0..=last {
-        if @orders[at].trip == newest.trip { clock.has(@orders[at].id) or result.has(@orders[at]) }
-      }
-    }
-  }
-
-  // Another trip's order only comes if a later one depends on it.
-  claim every at, order in result {
-    order.trip == newest.trip
-      or any later in at + 1..result.size { result[later].depends_on(order) }
-  }
-
-  var needed = List<SharedOrder>(), depended_on = VectorClock { counts: [] }
   start = @first_unseen_by(clock)
-  end = @positions[newest.id.room][newest.id.number - 1] + 1
-  if end <= start { return [] }
-  for at in reverse start..end {
-    invariant every order in needed { @orders.has(order) and not clock.has(order.id) }
-    invariant every done in at..end {
-      if @orders[done].trip == newest.trip {
-        clock.has(@orders[done].id) or needed.has(@orders[done])
-      }
+  var end = start
+  for room, row in @positions {
+    invariant start <= end <= @orders.size
+    invariant every order in @orders[end..] {
+      order.id.room >= room or not goal.has(order.id) or clock.has(order.id)
     }
 
-    invariant every index, order in needed {
-      every id: OrderId {
-        if order.after.has(id) {
-          clock.has(id)
-            or (any older in index + 1..needed.size { needed[older].id == id })
-            or (depended_on.has(id) and any earlier in 0..at { @orders[earlier].id == id })
-        }
-      }
-    }
-
-    invariant every id: OrderId {
-      if depended_on.has(id) {
-        any order in needed { order.after.has(id) }
-      }
-    }
-
-    invariant every index, order in needed {
-      order.trip == newest.trip or any newer in 0..index { needed[newer].depends_on(order) }
-    }
-
-    order = @orders[at]
-    if not clock.has(order.id) and (order.trip == newest.trip or depended_on.has(order.id)) {
-      needed.push(order)
-      depended_on.add_all(order.after)
-    }
+    count = min(goal.count(room), row.size)
+    if count > clock.count(room) { end = max(end, row[count - 1] + 1) }
   }
 
-  needed.reversed()
+  proof filter_none(@orders[..start], order => goal.has(order.id) and not clock.has(order.id))
+  proof filter_none(@orders[end..], order => goal.has(order.id) and not clock.has(order.id))
+  proof filter_join(
+    @orders[..start],
+    @orders[start..end],
+    order => goal.has(order.id) and not clock.has(order.id),
+  )
+  proof filter_join(
+    @orders[..end],
+    @orders[end..],
+    order => goal.has(order.id) and not clock.has(order.id),
+  )
+  @orders[start..end].filter(order => goal.has(order.id) and not clock.has(order.id))
 }
 
 // The position of the oldest order that `clock` lacks, or the end if it has them all. Most polls

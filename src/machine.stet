@@ -1,9 +1,10 @@
 // A node and its disk. Only this module can run the node, and it saves each step before anyone else
 // sees it, so nothing can be sent or reported that a crash would make the node forget.
 import random
+import ./call { Call }
 import ./clash { Clash }
 import ./ledger { is_history }
-import ./node { Call, Message, Node, NodeId, Roster, Step, clashes_to_report }
+import ./node { Message, Node, NodeId, Roster, Step, clashes_to_report }
 import ./order { Instruction, OrderId, SharedOrder }
 
 pub type Input = poll_timer | message(from: NodeId, Message) | instruction(Instruction) | call(Call)
@@ -75,10 +76,16 @@ pub fn Machine.handle(edit self, input: Input, edit luck: random.Rng) -> Outcome
 
   // A bus that stays running saves all that it's read out, and a call puts nothing on the air.
   claim if input is :call(call) and old @node is some(before) and @node is not none {
-    if call.suits(@roster, before.board.ledger.clock()) {
+    if call.suits(@roster.room_count, before.board.ledger.clock()) {
       every order in call.orders {
         any saved in @disk { saved.id == order.id }
       }
+    }
+  }
+
+  claim if input is :call(call) and old @node is some(before) {
+    if call.foresees(@roster.room_count, before.heard()) {
+      every order in @disk { call.goal.has(order.id) }
     }
   }
 

@@ -814,7 +814,7 @@ test "a call that brings another trip's detour brings its lift too" with scenari
     9B    1 of 1  north#3 (lift 9B)
 
     Orders: 3 issued.
-    Radio: 3,608 sent, 0 repeated, 1,203 lost.
+    Radio: 3,606 sent, 0 repeated, 1,203 lost.
     Arrivals: 0 held as early, 0 ignored as repeats.
     OK: no order was applied early or twice.
     OK: every node had every order by 09:00:00.
@@ -866,7 +866,7 @@ test "a call brings what ends a held order that it releases, and so on" with sce
     bus12 is out of range, and has 5 of 6 orders.
 
     Orders: 6 issued.
-    Radio: 20 sent, 0 repeated, 17 lost.
+    Radio: 18 sent, 0 repeated, 16 lost.
     Arrivals: 1 held as early, 0 ignored as repeats.
     OK: no order was applied early or twice.
     OK: every node had all the orders within its reach by 08:05:00.

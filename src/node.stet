@@ -3,7 +3,9 @@
 part catching_up
 
 import ./board { Board }
+import ./call { Call, Heard, is_least_goal }
 import ./clash { Clash, clashes_among, for_trip, is_clash }
+import ./latest { Latest }
 import ./ledger { Ledger, can_follow, is_history }
 import ./order { Instruction, Order, OrderId, RoomId, SharedOrder, VectorClock }
 
@@ -41,14 +43,6 @@ pub spec fn Message.only_carries(self, known: [SharedOrder]) -> Bool {
 
 pub data Envelope { to: NodeId, message: Message }
 
-// What a room tells a bus by phone. It isn't a Message, so it can't go by radio.
-pub data Call { trip: Text, orders: List<SharedOrder> }
-
-// Whether a bus that has applied `clock` could apply all of the call's orders in turn.
-pub spec fn Call.suits(self, roster: Roster, clock: VectorClock) -> Bool {
-  can_follow(@orders, clock) and every order in @orders { roster.is_room(order.id.room) }
-}
-
 // The host has to save `applied`, in order, before it acts on any of it or sends anything.
 // Otherwise a bus that crashed could apply an order again, and a room could reuse a number.
 pub data Step {
@@ -66,8 +60,9 @@ pub type Node {
   pub readonly board: Board,
   // What a room reports to its controllers, oldest first. A restart finds them again.
   pub readonly clashes: List<Clash> = [],
-  // A room's applied orders by trip, so that it needn't search them all for a clash or a call.
+  // A room's applied orders by trip, so that it needn't search them all for a clash.
   by_trip: Map<Text, List<SharedOrder>> = Map(),
+  latest: Latest = Latest(),  // Only a room keeps this, for its calls.
   // Orders that came early. These aren't saved, so a crash loses them.
   waiting: Map<OrderId, SharedOrder> = Map(),
   next_room_to_poll: RoomId,
@@ -82,6 +77,8 @@ pub type Node {
       (@by_trip.get(trip) else []) == for_trip(@board.ledger.orders, trip)
     }
   }
+
+  claim if @roster.is_room(@id) { @latest.added == @board.ledger.orders }
 
   // A held order is applied as soon as all that it depends on has been.
   claim every pub method {
@@ -303,23 +300,24 @@ fn Node.answer_poll(self, from: NodeId, theirs: VectorClock) -> List<Envelope> {
   [Envelope { to: from, message: :catch_up(unseen, @board.ledger.clock()) }]
 }
 
-// What a room reads out when it phones a bus that has applied `theirs`. The bus can't apply the
-// trip's orders without those that they depend on, so these come too, whatever their trips.
-pub fn Node.read_out(self, trip: Str, theirs: VectorClock) -> Call {
+pub fn Node.heard(self) -> Heard { Heard { applied: @board.ledger.clock(), held: @waiting } }
+
+// What a room reads out when it phones a bus.
+pub fn Node.read_out(self, trip: Str, bus: Heard) -> Call {
   require @roster.is_room(@id)
-  claim result.trip == trip and result.suits(@roster, theirs)
-  claim every order in result.orders { @applied().has(order) and not theirs.has(order.id) }
+  claim result.trip == trip and result.suits(@roster.room_count, bus.applied)
+  claim result.foresees(@roster.room_count, bus)
+  claim every order in result.orders { @applied().has(order) and not bus.applied.has(order.id) }
   claim every order in @applied() {
-    if order.trip == trip { theirs.has(order.id) or result.orders.has(order) }
+    if order.trip == trip { bus.applied.has(order.id) or result.orders.has(order) }
   }
 
-  claim every at, order in result.orders {
-    order.trip == trip
-      or any later in at + 1..result.orders.size { result.orders[later].depends_on(order) }
-  }
+  // It's all that the bus needs and nothing else, in the order that the room got them.
+  claim is_least_goal(result.goal, @board.ledger, trip, bus)
+  claim result.orders
+    == @applied().filter(order => result.goal.has(order.id) and not bus.applied.has(order.id))
 
-  newest = @by_trip.get(trip)?.last() else return Call { trip, orders: [] }
-  Call { trip, orders: @board.ledger.needed_for_trip(newest, theirs) }
+  Call(@board.ledger, @latest, trip, bus)
 }
 
 // A bus takes a call's orders as it would one message's, but sends nothing.
@@ -330,8 +328,14 @@ pub fn Node.answer_call(edit self, call: Call) -> Step {
     if @holds(order) { call.orders.has(order) or (old self).holds(order) }
   }
 
-  claim if call.suits(@roster, (old @board).ledger.clock()) {
+  claim if call.suits(@roster.room_count, (old @board).ledger.clock()) {
     every order in call.orders { @board.ledger.has(order.id) }
+  }
+
+  claim if call.foresees(@roster.room_count, (old self).heard()) {
+    every order in @applied() { call.goal.has(order.id) }
+  } by {
+    ledger.a_history_stays_within(@applied(), @roster.room_count, call.goal)
   }
 
   var step = @accept(call.orders)
@@ -435,6 +439,7 @@ fn Node.apply(edit self, order: SharedOrder) {
     edit same_trip = @by_trip.get_or_insert(order.trip, [])
     @clashes.append(clash.find(@board.ledger, order, same_trip))
     same_trip.push(order)
+    @latest.add(order)
   }
 
   @board.apply(order)

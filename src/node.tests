@@ -194,7 +194,7 @@ test "a room that crashed before it could report a clash does so when it restart
 
 // What the bus does when north, which has applied these orders, phones it about 7A.
 fn phone(edit node: Node, norths: [SharedOrder]) -> Step {
-  node.answer_call(Node.start(north, roster, norths).read_out("7A", node.board.ledger.clock()))
+  node.answer_call(Node.start(north, roster, norths).read_out("7A", node.heard()))
 }
 
 test "a call brings the trip's orders that the bus lacks, in the order that the room got them" {
@@ -211,13 +211,48 @@ test "a call about a trip that the room has no orders for brings nothing" {
   expect phone(edit node, [order_from(north, [0, 0], trip: "9")]) == Step {}
 }
 
-test "a call brings another trip's order only if one for its own trip depends on it" {
+test "a call leaves out another trip's order that none of its own depends on or is ended by" {
   needed = order_from(south, [0, 0], trip: "9")
   unrelated = order_from(north, [0, 0], trip: "9")
   cancel = order_from(south, [0, 1])
-  later = order_from(north, [1, 2], trip: "9")
+  later = order_from(north, [1, 2], :lift_detour, "9")
   var node = Node.start(bus, roster, [])
   expect phone(edit node, [needed, unrelated, cancel, later]) == Step { applied: [needed, cancel] }
+}
+
+test "a call brings every order that ends one of its own, from each room" {
+  orders: List<SharedOrder> = [
+    order_from(north, [0, 0], :detour("Quay"), "9"),
+    order_from(north, [1, 0]),
+    order_from(south, [1, 0], :lift_detour, "9"),
+    order_from(north, [2, 0], :cancel, "9"),
+    order_from(south, [1, 1], :lift, "9"),
+  ]
+  var node = Node.start(bus, roster, [])
+  expect phone(edit node, orders) == Step { applied: orders }
+}
+
+test "a call doesn't bring what ends an order that the bus had already applied" {
+  earlier = order_from(north, [0, 0], :detour("Quay"), "9")
+  cancel = order_from(north, [1, 0])
+  var node = Node.start(bus, roster, [earlier])
+  expect phone(edit node, [earlier, cancel, order_from(north, [2, 0], :lift, "9")])
+    == Step { applied: [cancel] }
+}
+
+test "a call doesn't bring what ends an order that stays held" {
+  gap = order_from(north, [1, 0], trip: "31")
+  held = order_from(north, [2, 0], trip: "9")
+  var node = Node.start(bus, roster, [])
+  _ = node.receive(north, :orders([held]))
+  expect phone(edit node, [detour(), gap, held, order_from(north, [3, 0], :lift, "9")])
+    == Step { applied: [detour()] }
+}
+
+test "a call releases a held order that the room doesn't have" {
+  var node = Node.start(bus, roster, [])
+  _ = node.receive(south, :orders([lift()]))
+  expect phone(edit node, [detour()]) == Step { applied: [detour(), lift()] }
 }
 
 test "a call isn't limited to the size of a radio message" {
@@ -238,5 +273,6 @@ test "a held order that a call releases is only a repeat if it's for the call's 
 test "a room doesn't read out an order that it's only holding" {
   var room = Node.start(north, roster, [])
   _ = room.receive(south, :orders([lift()]))
-  expect room.read_out("7A", VectorClock { counts: [0, 0] }).orders == []
+  node = Node.start(bus, roster, [])
+  expect room.read_out("7A", node.heard()).orders == []
 }

@@ -16,6 +16,37 @@ pub fn VectorClock.count(self, room: RoomId) -> Size {
 
 pub fn VectorClock.has(self, id: OrderId) -> Bool { id.number <= @count(id.room) }
 
+pub fn VectorClock.has_all(self, other: VectorClock) -> Bool {
+  claim result == every id: OrderId {
+    if other.has(id) { @has(id) }
+  }
+
+  for room, count in other.counts {
+    if count > @count(room) {
+      spec missing = OrderId { room, number: count }
+      prove other.has(missing) and not @has(missing)
+      return false
+    }
+  }
+
+  true
+}
+
+// The first of a room's orders that this lacks.
+pub fn VectorClock.next(self, room: RoomId) -> OrderId {
+  OrderId { room, number: @count(room) + 1 }
+}
+
+// Adds an order, and so all that its room issued before it.
+pub fn VectorClock.add(edit self, id: OrderId) {
+  claim every other: OrderId {
+    @has(other) == ((old self).has(other) or (other.room == id.room and other.number <= id.number))
+  }
+
+  @counts.grow_to(id.room + 1, 0)
+  @counts[id.room] = max(@counts[id.room], id.number)
+}
+
 pub fn VectorClock.add_all(edit self, other: VectorClock) {
   claim every id: OrderId { @has(id) == ((old self).has(id) or other.has(id)) }
 

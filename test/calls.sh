@@ -28,3 +28,11 @@ check_day 'print at, "north cancel 7A"; print at, "north phone bus12 7A"'
 # The bus is far behind, and each call brings one order, or none.
 check_day 'print at, "north cancel t" n; print "22:00 north phone bus12 t" n'
 check_day 'print at, "north cancel t" n; print at, "north phone bus12 t1"'
+
+# The last call's own order comes early, but each lift that it brings depends on one more detour,
+# whose lift comes later still.
+check_day 'print at, "north detour d" n " via Quay"
+  print at, n == 1 ? "north cancel t100000" : "north lift d" n - 1'
+
+# The call brings one order for another trip, which all the rest end.
+check_day 'print at, n == 2 ? "north cancel t100000" : "north cancel 9B"'
