@@ -306,6 +306,37 @@ test "a restart polls the rooms in the order listed, and its polls can be lost" 
   })
 }
 
+test "a bus with short, regular outages catches up as soon as it's back" with scenarios {
+  var script = """
+    rooms north south
+    buses bus12
+    08:00 north crash
+    08:00 bus12 out-of-range
+    08:00 south cancel 7A
+
+    """
+  for minute in 0..10 {
+    script.add("08:0{minute}:45 bus12 out-of-range\n08:0{minute}:55 bus12 in-range\n")
+  }
+
+  expected = """
+    Trip  Buses   Following
+    7A    1 of 1  south#1 (cancel 7A)
+
+    north is down, and has 0 of 1 order.
+
+    Orders: 1 issued.
+    Radio: 63 sent, 0 repeated, 12 lost.
+    Arrivals: 0 held as early, 0 ignored as repeats.
+    OK: no order was applied early or twice.
+    OK: every node had all the orders within its reach by 08:00:57.
+
+    """
+  with_tool(() => {
+    expect run_perfectly(script) == CommandResult { stdout: expected }
+  })
+}
+
 test "a room that loses an order that it was sent fetches it at its restart" with scenarios {
   script = """
     rooms north south
