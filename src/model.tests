@@ -505,21 +505,21 @@ test "every rule holds through a busy day of calls" (rooms: Room, seed: Int) {
   expect_rules_hold(day)
 }
 
-// How a room stands toward a node that keeps restarting. The largest backlog takes three messages.
+// How a room stands toward a node that keeps coming back. The largest backlog takes three messages.
 type Standing = in_reach | down | cut_off
 type Backlog = Int where 0 <= it <= 70
 type Rooms = List<(Standing, Backlog)> where 1 <= it.size <= 5
 type Seconds = Int where 1 <= it <= 60
 
-test "however often a node restarts, it gets the orders of each room in reach at once" (
+// Each room gives its orders while one node is out of range. Then `comeback` befalls that node, and
+// it has to get the orders of each room in reach as soon as it's `back`.
+fn expect_prompt_catch_up(
   rooms: Rooms,
-  pick: Size,
-  wait: Seconds,
-  period: Seconds,
-  was_down: Bool,
+  node: NodeId,
+  back: Duration,
+  comeback: [(Duration, Change)],
 ) {
   bus = rooms.size
-  node = pick % (bus + 1)
   var events = List<Event>()
   for away in Set.of([node, bus]) {
     events.push(Event { at: 0s, node: away, change: :out_of_range })
@@ -538,13 +538,7 @@ test "however often a node restarts, it gets the orders of each room in reach at
     for change in story { events.push(Event { at: 0s, node: room, change }) }
   }
 
-  back = 1m + wait * 1s
-  if was_down { events.push(Event { at: 1s, node, change: :crash }) }
-  events.push(Event { at: back, node, change: :in_range })
-  for n in 0..20 {
-    events.push(Event { at: back + n * period * 1s, node, change: :restart })
-  }
-
+  for (at, change) in comeback { events.push(Event { at, node, change }) }
   scenario = Scenario {
     rooms: List.filled_by(rooms.size, room => "room{room}"),
     buses: ["bus"],
@@ -564,4 +558,42 @@ test "however often a node restarts, it gets the orders of each room in reach at
 
   within_reach = model.given.keys().filter(id => id.room != node and rooms[id.room].0 is :in_reach)
   expect Set.of(fetched) == Set.of(within_reach)
+}
+
+test "however often a node restarts, it gets the orders of each room in reach at once" (
+  rooms: Rooms,
+  pick: Size,
+  wait: Seconds,
+  period: Seconds,
+  was_down: Bool,
+) {
+  node = pick % (rooms.size + 1)
+  back = 1m + wait * 1s
+  var comeback = List<(Duration, Change)>()
+  if was_down { comeback.push((1s, :crash)) }
+
+  // Its links are cut as it comes in range, so that only a restart's polls get through.
+  links = List.filled_by(rooms.size, room => room).filter(room => rooms[room].0 is :in_reach)
+  for room in links { comeback.push((back, :link(room, :cut))) }
+  comeback.push((back, :in_range))
+  for room in links { comeback.push((back, :link(room, :clear))) }
+  for n in 0..20 { comeback.push((back + n * period * 1s, :restart)) }
+  expect_prompt_catch_up(rooms, node, back, comeback)
+}
+
+test "however its outages fall, a node gets the orders of each room in reach once it's back" (
+  rooms: Rooms,
+  pick: Size,
+  wait: Seconds,
+  outage: Seconds,
+) {
+  back = 1m + wait * 1s
+  var comeback = List<(Duration, Change)>()
+  for n in 0..20 {
+    at = back + n * (6s + outage * 1s)
+    comeback.push((at, :in_range))
+    comeback.push((at + 6s, :out_of_range))
+  }
+
+  expect_prompt_catch_up(rooms, pick % (rooms.size + 1), back, comeback)
 }
