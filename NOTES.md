@@ -10,7 +10,8 @@ None.
 3. An ended order never comes back, through any late message or restart, or because the order that
    ended it is ended too.
 4. After an outage or a restart, a bus catches up on everything that it missed. However often a
-   node restarts, it catches up from any running room whose answers get through to it.
+   node restarts or comes back in range, it catches up from any running room whose answers get
+   through to it.
 5. Buses that have the same orders follow the same detour and short turn, or the same cancellation,
    for each trip, however those arrived.
 6. Every clash is listed in the summary, and reported by each running room that has both orders.
@@ -64,6 +65,9 @@ None.
 - The polls at a restart are sent once, and are counted and lost like any other. A reboot sends them
   too, but the start of a run doesn't. They take no turn from the polls every 30 seconds, whose
   times a restart doesn't move, and whose turns it begins again.
+- The polls on coming back in range are also sent once, and counted and lost like any other. The
+  polls every 30 seconds keep their times and turns. `in-range` sends nothing if the node is down or
+  already in range, and `mend` sends nothing.
 - A script's events may be in any order. Those with the same time happen as written.
 - After its last event, a run goes on until every running node has the same orders as each running
   room that it can reach. A node that's left down or cut off is listed, and isn't a failure. The run

@@ -63,11 +63,12 @@ An event is a time (`HH:MM` or `HH:MM:SS`, up to `999:59:59`), a node, and one o
   order, that order is lost, and has to be given again.
 - **Catching up.** Every 30 seconds, each node sends its clock to the next room in turn, and the two
   exchange what the other lacks. So an order spreads even if its room is gone. A node that restarts
-  also polls every other room at once, in the order that they're listed.
-- **A limit on catching up.** A restart's polls are sent once, and the turns begin again. So a bus
-  that restarts every 30 seconds, and is out of range at the moment of each restart, only gets a
-  poll through to one room. If that room is down, the bus stays behind until a restart's poll gets
-  through or the restarts stop.
+  or comes back in range also polls every other room at once, in the order that they're listed.
+- **A limit on catching up.** Those polls are sent once, and `mend` sends none. An answer is lost if
+  the node is out of range when it lands, and brings at most 32 orders. So a bus can stay behind for
+  as long as each spell in range is shorter than a round trip, or its link is cut whenever it polls
+  the only running room. A restart begins the turns again, so if the polls sent at once are lost, a
+  bus that restarts every 30 seconds only tries one room.
 - **Phone calls.** The room reads out the trip's orders that it has issued or applied and the bus
   hasn't. For each order that the bus will apply, including a held one that's released, it adds those
   that the order depends on and all that it has that end it, even for other trips. Those bring more
@@ -128,15 +129,16 @@ from. Collecting the run's orders, and printing the status, are only tested.
 **Proved of catching up,** between a node and one room (src/catching_up.stet):
 - A node that polls as many times as there are rooms has polled every other room, whatever it hears
   meanwhile. A restart begins the turns again.
-- A restart polls every other room, once each and in the order that they're listed.
+- A restart polls every other room, once each and in the order that they're listed. So does a running
+  node that's told that it's back in range, and its turns stay as they were. That `in-range` tells
+  it, and only if it was out of range, is only tested.
 - A node that lacks N of the room's orders has them all after at most N round trips, one after
   another. A round trip is a poll of that room and its replies, all of which get through. The room
   gets the orders that it lacks from the node in the same way.
 - Other radio messages, lost polls and restarts of either node, at any moment, don't change that.
 
 It isn't proved that any poll gets through, how long catching up takes, or that a whole cluster
-catches up. On a slow link, many polls overlap and bring the same orders. A bus that's out of range
-each time that it polls the only running room stays behind, even if it's in range in between.
+catches up. On a slow link, many polls overlap and bring the same orders.
 
 **Proved of a call:**
 - A bus that stays running ends it having saved every order that the running room has for that trip.

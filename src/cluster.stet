@@ -162,12 +162,18 @@ fn Cluster.perform(edit self, event: Event) {
     :crash_on_save => machine.crash_on_next_save()
     :restart => outcome = machine.restart()
     :out_of_range => @radio.set_in_range(id, false)
-    :in_range => @radio.set_in_range(id, true)
+    :in_range => @bring_in_range(id)
     :link(to, link) => @radio.set_link(id, to, link)
   }
 
   @record(id, :changed(Frozen.of(event.change)))
   @publish(id, outcome)
+}
+
+fn Cluster.bring_in_range(edit self, id: NodeId) {
+  if @radio.is_in_range(id) { return }
+  @radio.set_in_range(id, true)
+  @drive(id, :back_in_range)
 }
 
 // A call takes no time, and doesn't use the radio.

@@ -223,11 +223,12 @@ test "a run gives up on a radio that loses everything" {
   expect not cluster.is_caught_up()
 }
 
-test "a bus that's back in range polls the one room that's left, within 30 seconds a room" {
+test "a bus whose first polls are lost reaches the one room that's left, within 30 seconds a room" {
   rooms = ["a", "b", "c", "d"]
   (left, bus) = (each(0..4), each(0..3))
   var text = "rooms a b c d\nbuses bus0 bus1 bus2\nloss 0%\ndelay 0s to 0s\n"
   text.add("08:00 bus{bus} out-of-range\n08:00 {rooms[left]} cancel 7A\n08:10 bus{bus} in-range\n")
+  text.add("08:05 bus{bus} cut {rooms[left]}\n08:10 bus{bus} mend {rooms[left]}\n")
   for room, name in rooms {
     if room != left { text.add("08:05 {name} crash\n") }
   }
@@ -235,6 +236,16 @@ test "a bus that's back in range polls the one room that's left, within 30 secon
   cluster = play(script.parse(text))
   expect cluster.history(4 + bus) == [(left, 1)]
   expect 8h + 10m <= cluster.last_progress < 8h + 12m
+}
+
+test "only a real return to range sends polls, and `mend` sends none" {
+  (events, polls) = each(
+    ("08:00 bus12 out-of-range\n08:00 bus12 in-range", 2),
+    ("08:00 south out-of-range\n08:00 south in-range\n08:00 south in-range", 1),
+    ("08:00 bus12 out-of-range\n08:00 bus12 crash\n08:00 bus12 in-range", 0),
+    ("08:00 bus12 cut north\n08:00 bus12 mend north", 0),
+  )
+  expect played(events, 1).radio.traffic.sent == polls
 }
 
 test "a clash that only the buses have heard is reported once a room is back" {

@@ -7,7 +7,12 @@ import ./ledger { is_history }
 import ./node { Message, Node, NodeId, Roster, Step, clashes_to_report }
 import ./order { Instruction, OrderId, SharedOrder }
 
-pub type Input = poll_timer | message(from: NodeId, Message) | instruction(Instruction) | call(Call)
+pub type Input =
+  | poll_timer
+  | back_in_range
+  | message(from: NodeId, Message)
+  | instruction(Instruction)
+  | call(Call)
 
 // What a crash while saving cost.
 pub type Loss =
@@ -74,6 +79,11 @@ pub fn Machine.handle(edit self, input: Input, edit luck: random.Rng) -> Outcome
     }
   }
 
+  // A running node that's back in range polls every other room, and keeps its place in the turns.
+  claim if input is :back_in_range and old @node is some(node) {
+    result.step.sends == node.poll_every_room() and identical(@node, old @node)
+  }
+
   // A bus that stays running saves all that it's read out, and a call puts nothing on the air.
   claim if input is :call(call) and old @node is some(before) and @node is not none {
     if call.suits(@roster.room_count, before.board.ledger.clock()) {
@@ -112,6 +122,7 @@ pub fn Machine.handle(edit self, input: Input, edit luck: random.Rng) -> Outcome
   edit node = @node else return Outcome {}
   step = match input {
     :poll_timer => node.poll()
+    :back_in_range => Step { sends: node.poll_every_room() }
     :message(from, message) => node.receive(from, message)
     :instruction(instruction) => node.issue(instruction)
     :call(call) => node.answer_call(call)

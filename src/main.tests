@@ -236,8 +236,8 @@ test "a bus that keeps restarting catches up from the room that's running" with 
     08:00:02 north applies south#1 (cancel 7A)
     08:00:02 north * crash
     08:00:05 bus12 * in-range
+    08:00:07 bus12 applies south#1 (cancel 7A)
     08:00:10 bus12 * restart
-    08:00:12 bus12 applies south#1 (cancel 7A)
     08:00:40 bus12 * restart
     08:01:10 bus12 * restart
     08:01:40 bus12 * restart
@@ -248,10 +248,10 @@ test "a bus that keeps restarting catches up from the room that's running" with 
     north is down, and has 1 of 1 order.
 
     Orders: 1 issued.
-    Radio: 18 sent, 0 repeated, 1 lost.
+    Radio: 20 sent, 0 repeated, 1 lost.
     Arrivals: 0 held as early, 0 ignored as repeats.
     OK: no order was applied early or twice.
-    OK: every node had every order by 08:00:12.
+    OK: every node had every order by 08:00:07.
 
     """
   with_tool(() => {
@@ -283,10 +283,13 @@ test "a restart polls the rooms in the order listed, and its polls can be lost" 
     08:00:06 bus12 * restart
     08:00:07 bus12 * in-range
     08:00:08 bus12 * restart
-    08:00:10 bus12 applies north#1 (cancel 7A)
-    08:00:10 bus12 applies east#1 (detour 9B via Quay)
-    08:00:11 east applies north#1 (cancel 7A)
-    08:00:25 north applies east#1 (detour 9B via Quay)
+    08:00:09 bus12 applies north#1 (cancel 7A)
+    08:00:09 bus12 applies east#1 (detour 9B via Quay)
+    08:00:10 east applies north#1 (cancel 7A)
+    08:00:10 bus12 ignores north#1, which it already has
+    08:00:10 bus12 ignores east#1, which it already has
+    08:00:11 north applies east#1 (detour 9B via Quay)
+    08:00:11 east ignores north#1, which it already has
 
     Trip  Buses   Following
     7A    1 of 1  north#1 (cancel 7A)
@@ -295,10 +298,10 @@ test "a restart polls the rooms in the order listed, and its polls can be lost" 
     south is down, and has 0 of 2 orders.
 
     Orders: 2 issued.
-    Radio: 21 sent, 0 repeated, 7 lost.
-    Arrivals: 0 held as early, 0 ignored as repeats.
+    Radio: 26 sent, 0 repeated, 7 lost.
+    Arrivals: 0 held as early, 3 ignored as repeats.
     OK: no order was applied early or twice.
-    OK: every node had all the orders within its reach by 08:00:25.
+    OK: every node had all the orders within its reach by 08:00:11.
 
     """
   with_tool(() => {
@@ -334,6 +337,56 @@ test "a bus with short, regular outages catches up as soon as it's back" with sc
     """
   with_tool(() => {
     expect run_perfectly(script) == CommandResult { stdout: expected }
+  })
+}
+
+test "`in-range` sends nothing if the node is down or already in range" with scenarios {
+  script = """
+    rooms north south east
+    buses bus12 bus14
+    08:00:00 south out-of-range
+    08:00:00 bus14 out-of-range
+    08:00:01 north cancel 7A
+    08:00:03 bus14 crash
+    08:00:40 bus14 in-range
+    08:00:41 bus12 in-range
+    08:00:44 south in-range
+    08:01:00 bus12 crash
+    08:01:01 east detour 9B via Quay
+    08:01:04 north lift 7A
+    """
+  expected = """
+    08:00:00 south * out-of-range
+    08:00:00 bus14 * out-of-range
+    08:00:01 north issues north#1 (cancel 7A)
+    08:00:02 east applies north#1 (cancel 7A)
+    08:00:02 bus12 applies north#1 (cancel 7A)
+    08:00:03 bus14 * crash
+    08:00:40 bus14 * in-range
+    08:00:41 bus12 * in-range
+    08:00:44 south * in-range
+    08:00:46 south applies north#1 (cancel 7A)
+    08:00:46 south ignores north#1, which it already has
+    08:01:00 bus12 * crash
+    08:01:01 east issues east#1 (detour 9B via Quay)
+    08:01:02 north applies east#1 (detour 9B via Quay)
+    08:01:02 south applies east#1 (detour 9B via Quay)
+    08:01:04 north issues north#2 (lift 7A)
+    08:01:05 south applies north#2 (lift 7A)
+    08:01:05 east applies north#2 (lift 7A)
+
+    bus12 is down, and has 1 of 3 orders.
+    bus14 is down, and has 0 of 3 orders.
+
+    Orders: 3 issued.
+    Radio: 28 sent, 0 repeated, 6 lost.
+    Arrivals: 0 held as early, 1 ignored as repeats.
+    OK: no order was applied early or twice.
+    OK: every node had all the orders within its reach by 08:01:05.
+
+    """
+  with_tool(() => {
+    expect run_perfectly(script, "--timeline") == CommandResult { stdout: expected }
   })
 }
 
@@ -517,8 +570,8 @@ test "orders don't clash unless one's kind can end the other's" with scenarios {
     9B    1 of 1  south#2 (cancel 9B)
 
     Orders: 8 issued.
-    Radio: 82 sent, 0 repeated, 62 lost.
-    Arrivals: 0 held as early, 0 ignored as repeats.
+    Radio: 85 sent, 0 repeated, 62 lost.
+    Arrivals: 0 held as early, 8 ignored as repeats.
     OK: no order was applied early or twice.
     OK: every node had every order by 09:10:22.
 
@@ -550,14 +603,18 @@ test "a new short turn closes the clash of short turns, and leaves that of detou
     09:03:00 south issues south#1 (detour 7A via Quay)
     09:04:00 south issues south#2 (short-turn 7A at the hospital)
     09:05:00 south * in-range
+    09:05:02 south applies north#1 (detour 7A via Mill Street)
+    09:05:02 south applies north#2 (short-turn 7A at Town Hall)
+    09:05:02 south reports a clash: north#1 (detour 7A via Mill Street) beats south#1 (detour 7A via Quay)
+    09:05:02 south reports a clash: north#2 (short-turn 7A at Town Hall) beats south#2 (short-turn 7A at the hospital)
     09:05:02 north applies south#1 (detour 7A via Quay)
     09:05:02 north applies south#2 (short-turn 7A at the hospital)
     09:05:02 north reports a clash: north#1 (detour 7A via Mill Street) beats south#1 (detour 7A via Quay)
     09:05:02 north reports a clash: north#2 (short-turn 7A at Town Hall) beats south#2 (short-turn 7A at the hospital)
-    09:05:03 south applies north#1 (detour 7A via Mill Street)
-    09:05:03 south applies north#2 (short-turn 7A at Town Hall)
-    09:05:03 south reports a clash: north#1 (detour 7A via Mill Street) beats south#1 (detour 7A via Quay)
-    09:05:03 south reports a clash: north#2 (short-turn 7A at Town Hall) beats south#2 (short-turn 7A at the hospital)
+    09:05:03 north ignores south#1, which it already has
+    09:05:03 north ignores south#2, which it already has
+    09:05:03 south ignores north#1, which it already has
+    09:05:03 south ignores north#2, which it already has
     09:05:22 bus12 applies south#1 (detour 7A via Quay)
     09:05:22 bus12 applies south#2 (short-turn 7A at the hospital)
     09:10:00 south issues south#3 (short-turn 7A at the hospital)
@@ -569,12 +626,12 @@ test "a new short turn closes the clash of short turns, and leaves that of detou
     7A    1 of 1  north#1 (detour 7A via Mill Street) and south#3 (short-turn 7A at the hospital)
 
     Clash at  Reported by   Status  Orders
-    09:05:02  north, south  open    north#1 (detour 7A via Mill Street) beats south#1 (detour 7A via Quay)
-    09:05:02  north, south  closed  north#2 (short-turn 7A at Town Hall) beats south#2 (short-turn 7A at the hospital)
+    09:05:02  south, north  open    north#1 (detour 7A via Mill Street) beats south#1 (detour 7A via Quay)
+    09:05:02  south, north  closed  north#2 (short-turn 7A at Town Hall) beats south#2 (short-turn 7A at the hospital)
 
     Orders: 5 issued.
-    Radio: 77 sent, 0 repeated, 31 lost.
-    Arrivals: 0 held as early, 1 ignored as repeats.
+    Radio: 80 sent, 0 repeated, 31 lost.
+    Arrivals: 0 held as early, 5 ignored as repeats.
     OK: no order was applied early or twice.
     OK: every node had every order by 09:10:01.
 
@@ -604,13 +661,13 @@ test "a clash is closed by ending its winner, and the loser then takes effect" w
     9B    1 of 1  south#2 (detour 9B via Quay)
 
     Clash at  Reported by   Status  Orders
-    09:06:02  north, south  closed  north#1 (cancel 7A) beats south#1 (detour 7A via Quay)
-    09:06:02  north, south  open    south#2 (detour 9B via Quay) beats north#2 (lift 9B)
-    09:06:02  north, south  closed  south#3 (short-turn 9B at Town Hall) beats north#2 (lift 9B)
+    09:06:02  south, north  closed  north#1 (cancel 7A) beats south#1 (detour 7A via Quay)
+    09:06:02  south, north  open    south#2 (detour 9B via Quay) beats north#2 (lift 9B)
+    09:06:02  south, north  closed  south#3 (short-turn 9B at Town Hall) beats north#2 (lift 9B)
 
     Orders: 7 issued.
-    Radio: 86 sent, 0 repeated, 38 lost.
-    Arrivals: 0 held as early, 0 ignored as repeats.
+    Radio: 89 sent, 0 repeated, 38 lost.
+    Arrivals: 0 held as early, 5 ignored as repeats.
     OK: no order was applied early or twice.
     OK: every node had every order by 09:11:01.
 
@@ -845,7 +902,7 @@ test "a call that brings another trip's detour brings its lift too" with scenari
     9B    1 of 1  north#3 (lift 9B)
 
     Orders: 3 issued.
-    Radio: 3,606 sent, 0 repeated, 1,203 lost.
+    Radio: 3,608 sent, 0 repeated, 1,203 lost.
     Arrivals: 0 held as early, 0 ignored as repeats.
     OK: no order was applied early or twice.
     OK: every node had every order by 09:00:00.
@@ -897,7 +954,7 @@ test "a call brings what ends a held order that it releases, and so on" with sce
     bus12 is out of range, and has 5 of 6 orders.
 
     Orders: 6 issued.
-    Radio: 18 sent, 0 repeated, 16 lost.
+    Radio: 20 sent, 0 repeated, 17 lost.
     Arrivals: 1 held as early, 0 ignored as repeats.
     OK: no order was applied early or twice.
     OK: every node had all the orders within its reach by 08:05:00.

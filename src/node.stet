@@ -188,7 +188,7 @@ pub fn Node.issue(edit self, instruction: Instruction) -> Step {
 }
 
 // Asks the next room in turn for what this node has missed. Nothing is acknowledged or resent, and
-// a node can't tell that it has been out of range, so it's this that makes up for every loss.
+// a node can't tell that a message was lost, so it's this that makes up for every loss.
 pub fn Node.poll(edit self) -> Step {
   claim @applied() == (old self).applied() and result.applied.is_empty()
   claim identical(@waiting, old @waiting)
@@ -211,8 +211,9 @@ pub fn Node.poll(edit self) -> Step {
   Step { sends: [Envelope { to, message: :poll(@board.ledger.clock()) }] }
 }
 
-// What a node sends as it restarts. Its turns begin again then, so if it only polled in turn, one
-// that kept restarting would never get past the first room.
+// What a node sends as it restarts or comes back in range. If it only polled in turn, one that kept
+// restarting would never get past the first room, and regular outages could take all of a room's
+// turns.
 pub fn Node.poll_every_room(self) -> List<Envelope> {
   claim result.map(sent => sent.to) == range_list(0, @roster.room_count).filter(room => room != @id)
   claim every sent in result { sent.message == :poll(@board.ledger.clock()) }
