@@ -1096,6 +1096,17 @@ test "bad input exits with 2, and says why" with scenarios {
   })
 }
 
+test "a lone CR makes a bad script, after an order or a comment" with scenarios {
+  first = each("08:00 north detour 7A via Quay", "# fire")
+  script = "rooms north\nbuses bus12\n{first}\r08:05 north lift 7A\n"
+  with_tool(() => {
+    expect run_command("run -", input: script) == CommandResult {
+      exit_code: 2,
+      stderr: "dispatch: line 3: U+000D is a stray line ending, as only LF or CR LF ends a line\n",
+    }
+  })
+}
+
 test "a generated script can be run" with scenarios {
   with_tool(() => {
     day = run_command("generate --rooms 2 --buses 3 --orders 10 --hours 2").stdout
