@@ -124,6 +124,48 @@ test "a comment at the end of any line is refused, and never read as part of it"
   }
 }
 
+// A generated script, with a comment and blank lines among its settings and events.
+fn sample_lines(seed: Int) -> List<Text> {
+  text = write(generate.scenario(City { rooms: 2, buses: 2, orders: 8, seed }))
+  "{text} # a comment\n\t\n".lines().map(line => Text(line))
+}
+
+// The script with a character put somewhere in one of its lines.
+fn with_char(take lines: List<Text>, at: Size, pick: Size, c: Char) -> Text {
+  lines[at].insert(pick % (lines[at].size + 1), "{c}")
+  lines.join("\r\n")
+}
+
+test "a stray line ending is refused wherever it is, with its line and its code" (
+  seed: Int,
+  pick: Size,
+) {
+  (stray, code) = each(
+    ('\r', "U+000D"),
+    ('\u{b}', "U+000B"),
+    ('\u{c}', "U+000C"),
+    ('\u{85}', "U+0085"),
+    ('\u{2028}', "U+2028"),
+    ('\u{2029}', "U+2029"),
+  )
+  lines = sample_lines(seed)
+  for at in 0..lines.size {
+    expect parse(with_char(lines, at, pick, stray)) fails Mistake { line: some(number), message }
+      and number == at + 1
+      and message.contains(code)
+  }
+}
+
+test "LF and CR LF may be mixed" (seed: Int, has_cr: List<Bool>) {
+  lines = sample_lines(seed)
+  var mixed = ""
+  for at, line in lines {
+    mixed.add(if has_cr.get(at) == true { "{line}\r\n" } else { "{line}\n" })
+  }
+
+  expect parse(mixed) == parse(lines.join("\n"))
+}
+
 test "a script needs rooms and buses" {
   expect parse(each("", "rooms north", "buses 12")) fails Mistake { line: none, .. }
 }
