@@ -25,6 +25,7 @@ None.
 10. A phoned order survives a restart, and isn't applied again when the radio brings it.
 11. If a bus stays running through a call, no order that it applied in that call still stands if the
     room has one that ends it.
+12. No stray line ending hides an order.
 
 ## Other rules
 - Every bus applies every order, for all trips, since an order can depend on one for another trip.

@@ -35,6 +35,10 @@ bad script or option, and 3 if the output couldn't be written. A pipe that's clo
 Each line is a setting, an event, or a comment that begins with `#`. A comment can't follow a
 setting or an event, but a trip, a road or a stop may have a word such as `#2`.
 
+Only LF or CR LF ends a line. Any other CR, a form feed, a vertical tab, U+0085, U+2028 or U+2029
+makes a bad script, even in a comment or a blank line. The message gives the line's number and the
+character's code.
+
 | Setting | Meaning |
 |-|-|
 | `rooms north south`, `buses bus12 bus14` | The nodes. Both lines are required |

@@ -25,6 +25,11 @@ type Header {
 pub fn parse(text: Str) -> Scenario {
   var header = Header {}, event_lines = List<(Size, List<Str>)>()
   for index, line in text.lines() {
+    if line.chars.first_where(is_stray_ending) is some(c) {
+      message = "{code_text(c)} is a stray line ending, as only LF or CR LF ends a line"
+      fail Mistake { line: index + 1, message }
+    }
+
     words = line.words().list()
     if words.is_empty() or words[0].starts_with("#") { continue }
     if words.any(word => word.chars.any(c => c.is_unsafe_to_print())) {
@@ -61,6 +66,13 @@ pub fn parse(text: Str) -> Scenario {
   events.sort_by(event => event.at)
   Scenario { rooms, buses, conditions, seed, events }
 }
+
+// An editor may show any of these as the end of a line.
+fn is_stray_ending(c: Char) -> Bool {
+  c is '\r' | '\u{b}' | '\u{c}' | '\u{85}' | '\u{2028}' | '\u{2029}'
+}
+
+fn code_text(c: Char) -> Text { "U+{Int(c).hex(4).upper_ascii()}" }
 
 fn Header.read(edit self, words: [Str]) {
   match words {
