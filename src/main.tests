@@ -1107,6 +1107,37 @@ test "a lone CR makes a bad script, after an order or a comment" with scenarios 
   })
 }
 
+test "a pasted lift that ends in a no-break space lifts its trip" with scenarios {
+  script = "\u{feff}rooms north\r\nbuses bus12\r\nloss 0%\r\nrepeat 0%\r\ndelay 1s to 1s\r\n"
+    + "08:00 north cancel 7A\r\n08:05 north lift 7A\u{a0}\r\n"
+    + "08:06\tnorth detour 9B via Mill\u{3000}Street\r\n"
+  expected = """
+    Trip  Buses   Following
+    7A    1 of 1  north#2 (lift 7A)
+    9B    1 of 1  north#3 (detour 9B via Mill Street)
+
+    Orders: 3 issued.
+    Radio: 16 sent, 0 repeated, 0 lost.
+    Arrivals: 0 held as early, 0 ignored as repeats.
+    OK: no order was applied early or twice.
+    OK: every node had every order by 08:06:01.
+
+    """
+  with_tool(() => {
+    expect run_command("run -", input: script) == CommandResult { stdout: expected }
+  })
+}
+
+test "a lift that ends in a zero-width space makes a bad script" with scenarios {
+  script = "rooms north\nbuses bus12\n08:00 north cancel 7A\n08:05 north lift 7A\u{200b}\n"
+  with_tool(() => {
+    expect run_command("run -", input: script) == CommandResult {
+      exit_code: 2,
+      stderr: "dispatch: line 4: U+200B is invisible, so only a comment may have it\n",
+    }
+  })
+}
+
 test "a generated script can be run" with scenarios {
   with_tool(() => {
     day = run_command("generate --rooms 2 --buses 3 --orders 10 --hours 2").stdout
