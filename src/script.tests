@@ -1,3 +1,4 @@
+import unicode
 import ./generate { City }
 
 const cluster = "rooms north south\nbuses 12 14\n"
@@ -164,6 +165,54 @@ test "LF and CR LF may be mixed" (seed: Int, has_cr: List<Bool>) {
   }
 
   expect parse(mixed) == parse(lines.join("\n"))
+}
+
+test "every Unicode space reads as a plain one, wherever it is" (seed: Int) {
+  text = sample_lines(seed).map(line => " {line} \n").join("")
+  plain = parse(text)
+  var spaces = 0
+  for code in 0..=0x3000 {
+    c = Char.of(u32(code)) else continue
+    if unicode.category(c) is not :space_separator { continue }
+    expect parse(text.replace(" ", "{c}")) == plain
+    spaces += 1
+  }
+
+  expect spaces == 17
+}
+
+test "an invisible character is refused anywhere but in a comment, or as a byte-order mark" (
+  seed: Int,
+  pick: Size,
+) {
+  (invisible, code) = each(
+    ('\u{ad}', "U+00AD"),
+    ('\u{200b}', "U+200B"),
+    ('\u{2060}', "U+2060"),
+    ('\u{feff}', "U+FEFF"),
+  )
+  lines = sample_lines(seed)
+  for at, line in lines {
+    text = with_char(lines, at, pick, invisible)
+    is_in_comment = line.starts_with(" #") and text.contains("\n #")
+    if is_in_comment or text.starts_with("\u{feff}") {
+      expect parse(text) == parse(lines.join("\n"))
+    } else {
+      expect parse(text) fails Mistake { line: some(number), message }
+        and number == at + 1
+        and message.contains(code)
+    }
+  }
+}
+
+test "a script may only begin with one byte-order mark" {
+  expect parse("\u{feff}\u{feff}{cluster}") fails Mistake { line: some(1), message }
+    and message.contains("U+FEFF")
+}
+
+test "words are otherwise kept exactly, joiners included" {
+  trip = each("7\u{200c}A", "7\u{200d}A", "7a", "e\u{301}", "\u{ff17}A")
+  expect event("08:00 north cancel {trip}").change == issue(trip, :cancel)
 }
 
 test "a script needs rooms and buses" {
