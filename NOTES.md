@@ -69,6 +69,7 @@ None.
 - The polls on coming back in range are also sent once, and counted and lost like any other. The
   polls every 30 seconds keep their times and turns. `in-range` sends nothing if the node is down or
   already in range, and `mend` sends nothing.
+- A comment begins at its `#`, so an invisible character before that makes a bad script.
 - A script's events may be in any order. Those with the same time happen as written.
 - After its last event, a run goes on until every running node has the same orders as each running
   room that it can reach. A node that's left down or cut off is listed, and isn't a failure. The run

@@ -39,6 +39,11 @@ Only LF or CR LF ends a line. Any other CR, a form feed, a vertical tab, U+0085,
 makes a bad script, even in a comment or a blank line. The message gives the line's number and the
 character's code.
 
+A tab or any Unicode space, such as a no-break space, acts as a plain space. Outside comments, the
+invisible U+00AD, U+200B, U+2060 and U+FEFF make a bad script in the same way, though a byte-order
+mark may begin one. U+200C and U+200D are allowed. Words are otherwise compared exactly, so `7A` and
+`7a` are two trips, and so are two that only look alike, such as a Latin `A` and a Cyrillic one.
+
 | Setting | Meaning |
 |-|-|
 | `rooms north south`, `buses bus12 bus14` | The nodes. Both lines are required |

@@ -1,5 +1,6 @@
 // Reads and writes the scripts that describe scenarios. README.md describes the format.
 import time
+import unicode
 import ./node { NodeId }
 import ./order { Action, Instruction }
 import ./radio { Conditions, Percent }
@@ -30,8 +31,13 @@ pub fn parse(text: Str) -> Scenario {
       fail Mistake { line: index + 1, message }
     }
 
-    words = line.words().list()
+    words = unicode.words(line)
     if words.is_empty() or words[0].starts_with("#") { continue }
+    if line.chars.first_where(is_invisible) is some(c) {
+      message = "{code_text(c)} is invisible, so only a comment may have it"
+      fail Mistake { line: index + 1, message }
+    }
+
     if words.any(word => word.chars.any(c => c.is_unsafe_to_print())) {
       fail Mistake { line: index + 1, message: "the line has a control character" }
     }
@@ -71,6 +77,10 @@ pub fn parse(text: Str) -> Scenario {
 fn is_stray_ending(c: Char) -> Bool {
   c is '\r' | '\u{b}' | '\u{c}' | '\u{85}' | '\u{2028}' | '\u{2029}'
 }
+
+// These would make two words look the same. U+200C and U+200D are allowed, as some spellings need
+// them.
+fn is_invisible(c: Char) -> Bool { c is '\u{ad}' | '\u{200b}' | '\u{2060}' | '\u{feff}' }
 
 fn code_text(c: Char) -> Text { "U+{Int(c).hex(4).upper_ascii()}" }
 
