@@ -217,6 +217,42 @@ test "an order that was saved before the crash isn't lost" with scenarios {
   })
 }
 
+test "an order that was saved in a crash and never sent is named" with scenarios {
+  script = """
+    rooms north
+    buses bus12
+    seed 2
+    08:00 north detour 7A via Quay
+    08:10 north crash-on-save
+    08:11 north cancel 7A
+    """
+  expected = """
+    08:00:00 north issues north#1 (detour 7A via Quay)
+    08:00:01 bus12 applies north#1 (detour 7A via Quay)
+    08:10:00 north * crash-on-save
+    08:11:00 north issues north#2 (cancel 7A)
+    08:11:00 north crashes while saving, and loses 0 orders
+
+    Trip  Buses   Following
+    7A    1 of 1  north#1 (detour 7A via Quay)
+
+    north is down, and has 2 of 2 orders.
+    bus12 is running, and has 1 of 2 orders.
+
+    No bus has north#2 (cancel 7A).
+
+    Orders: 2 issued.
+    Radio: 23 sent, 0 repeated, 0 lost.
+    Arrivals: 0 held as early, 0 ignored as repeats.
+    OK: no order was applied early or twice.
+    OK: every node had all the orders within its reach by 08:11:00.
+
+    """
+  with_tool(() => {
+    expect run_perfectly(script, "--timeline") == CommandResult { stdout: expected }
+  })
+}
+
 test "a bus that keeps restarting catches up from the room that's running" with scenarios {
   script = """
     rooms north south
