@@ -308,6 +308,19 @@ fn expect_laggards_listed(scenario: Scenario, model: Model, summary: Str) {
     == (total > 0 and model.applied.all(applied => applied.size == total))
 }
 
+// The user is told of each order that no bus has applied, as they were issued, and of no other.
+// Only the lost orders come between those and the totals.
+fn expect_undelivered_listed(scenario: Scenario, model: Model, summary: Str) {
+  buses = model.applied[scenario.rooms.size..]
+  undelivered = model.given.keys().filter(id => not buses.any(applied => applied.has(id)))
+  expect summary.count("No bus has") == undelivered.size
+  if undelivered.is_empty() { return }
+
+  sections = summary.split_text("\n\n").filter(section => not section.contains(" lost an order "))
+  lines = undelivered.map(id => "No bus has {model.order_text(scenario, id)}.")
+  expect sections[sections.size - 2] == lines.join("\n")
+}
+
 // The timeline says what became of each order in the script, and of no other. The totals count each
 // once, and the lost ones are named just above them.
 fn expect_orders_accounted_for(scenario: Scenario, cluster: Cluster, report: Report) {
@@ -371,6 +384,7 @@ fn expect_safe(scenario: Scenario, cluster: Cluster, model: Model) {
   expect_trips_listed(scenario, model, summary)
   expect_clashes_listed(scenario, model, summary)
   expect_laggards_listed(scenario, model, summary)
+  expect_undelivered_listed(scenario, model, summary)
 }
 
 // Plays a scenario that ends with every node running and in reach, and checks every rule.
