@@ -50,6 +50,10 @@ None.
   restarts, or lost. A lost order was never issued, takes no number and doesn't fail the run.
 - The timeline names a lost order where it's lost. The summary lists them as they happened, in a
   section just above the totals, and counts them last, unless there are none.
+- The summary names each issued order that no bus has applied by the end, even an ended one, as they
+  were issued: `No bus has north#2 (cancel 7A).` A bus that's down counts by what it saved, and
+  holding an order doesn't count. The lines are a section between the nodes that are behind and the
+  lost orders, left out if empty. They change no total, clash status or exit code.
 - Orders that a node was sent, and didn't save before it crashed, can be fetched again. The timeline
   says how many there were, and they aren't listed or counted as lost.
 - A room that's down skips the script's orders, calls and crashes. One that's only out of range

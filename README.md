@@ -13,8 +13,9 @@ of range for hours. No bus applies an order before those it depends on, or appli
     tmp/main generate --rooms 4 --buses 50 --orders 300 | tmp/main run -
 
 `run` plays a script, and prints what the buses follow, the clashes and which are still open, any
-orders that their rooms lost in a crash, and whether the rules held. The same script and seed always
-give the same run. `generate` prints the script of a random day. The first example's timeline is:
+orders that no bus has or that their rooms lost in a crash, and whether the rules held. The same
+script and seed always give the same run. `generate` prints the script of a random day. The first
+example's timeline is:
 
     08:00:00 north * slow bus12 by 40m0s
     08:00:00 north issues north#1 (detour 7A via Mill Street)
@@ -135,6 +136,10 @@ it brings, so 50,000 calls that each pass over 50,000 unrelated orders take abou
 **Proved of a clash's status:** it's what "Open and closed" says, for the orders that it's worked out
 from. Collecting the run's orders, and printing the status, are only tested.
 
+**Proved of the orders that no bus has:** of the orders and disks that it's given, the summary picks
+just the orders that are on none of those disks, and keeps them in turn. Giving it the run's orders
+and the buses' disks, and printing the lines, are only tested.
+
 **Proved of catching up,** between a node and one room (src/catching_up.stet):
 - A node that polls as many times as there are rooms has polled every other room, whatever it hears
   meanwhile. A restart begins the turns again.
@@ -199,4 +204,5 @@ for stopping (src/audit.stet). A breach fails the run.
 
 Generated runs with crashes, outages and calls are compared with a slow model that's written from
 the spec, and judges catching up for itself (src/model.tests). So is what their summaries say of
-trips, clashes and their status, nodes that are behind, and what became of each order in the script.
+trips, clashes and their status, nodes that are behind, orders that no bus has, and what became of
+each order in the script.

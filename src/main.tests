@@ -414,6 +414,9 @@ test "`in-range` sends nothing if the node is down or already in range" with sce
     bus12 is down, and has 1 of 3 orders.
     bus14 is down, and has 0 of 3 orders.
 
+    No bus has east#1 (detour 9B via Quay).
+    No bus has north#2 (lift 7A).
+
     Orders: 3 issued.
     Radio: 28 sent, 0 repeated, 6 lost.
     Arrivals: 0 held as early, 1 ignored as repeats.
@@ -739,6 +742,11 @@ test "a clash that no room has reported has a status too" with scenarios {
     south is running, and has 4 of 6 orders.
     bus12 is running, and has 2 of 6 orders.
 
+    No bus has south#1 (lift-detour 7A).
+    No bus has south#2 (detour 7A via Mill Street).
+    No bus has south#3 (lift-detour 9B).
+    No bus has south#4 (short-turn 9B at Town Hall).
+
     Orders: 6 issued.
     Radio: 48 sent, 0 repeated, 40 lost.
     Arrivals: 0 held as early, 0 ignored as repeats.
@@ -777,6 +785,8 @@ test "a call reaches one bus that's out of range, and leaves out later orders fo
 
     bus12 is out of range, and has 1 of 2 orders.
     bus14 is out of range, and has 0 of 2 orders.
+
+    No bus has north#2 (detour 9B via Quay).
 
     Orders: 2 issued.
     Radio: 24 sent, 0 repeated, 24 lost.
@@ -989,6 +999,8 @@ test "a call brings what ends a held order that it releases, and so on" with sce
 
     bus12 is out of range, and has 5 of 6 orders.
 
+    No bus has north#6 (detour 31 via Mill Street).
+
     Orders: 6 issued.
     Radio: 20 sent, 0 repeated, 17 lost.
     Arrivals: 1 held as early, 0 ignored as repeats.
@@ -1028,6 +1040,8 @@ test "a call to a bus that's down comes to nothing, and a room that's down skips
 
     north is down, and has 1 of 1 order.
     bus12 is out of range, and has 0 of 1 order.
+
+    No bus has north#1 (cancel 7A).
 
     Orders: 1 issued.
     Radio: 10 sent, 0 repeated, 10 lost.

@@ -4,8 +4,9 @@ import ./audit { Breach, Findings, Pair }
 import ./clash { Clash }
 import ./cluster { Cluster }
 import ./decisions { Decisions }
+import ./machine { Machine }
 import ./node { NodeId }
-import ./order { Order, OrderId, SharedOrder }
+import ./order { Order, OrderId, SharedOrder, VectorClock }
 import ./scenario { Scenario }
 import ./script { change_text, instruction_text, time_text }
 import ./timeline { Entry }
@@ -44,7 +45,7 @@ pub fn Report.timeline_line(self, entry: Entry) -> Text {
 }
 
 pub fn Report.summary(self) -> Text {
-  sections = [@trips(), @clashes(), @laggards(), @losses(), @totals() + @verdict()]
+  sections = [@trips(), @clashes(), @laggards(), @undelivered(), @losses(), @totals() + @verdict()]
   sections.filter(section => not section.is_empty()).join("\n")
 }
 
@@ -111,6 +112,41 @@ fn Report.laggards(self) -> Text {
 fn Report.condition(self, id: NodeId) -> Str {
   if @cluster.machines[id].node is none { return "down" }
   if @cluster.radio.is_in_range(id) { "running" } else { "out of range" }
+}
+
+// The orders that no bus has applied, as they were issued.
+fn Report.undelivered(self) -> Text {
+  buses = @cluster.machines[@scenario.rooms.size..]
+  saved_by_none(@orders, buses).map(order => "No bus has {@order_text(order)}.\n").join("")
+}
+
+fn saved_by_none(orders: [SharedOrder], machines: [Machine]) -> List<SharedOrder> {
+  claim result
+    == orders.filter(order => not any machine in machines { machine.has_saved(order.id) })
+
+  var saved = VectorClock { counts: [] }
+  for done, machine in machines {
+    invariant every id: OrderId {
+      saved.has(id) == any earlier in machines[..done] { earlier.has_saved(id) }
+    }
+
+    spec before = saved
+    for at, order in machine.disk {
+      invariant saved.has_all(before)
+        and every earlier in machine.disk[..at] { saved.has(earlier.id) }
+      invariant every id: OrderId {
+        if saved.has(id) { before.has(id) or machine.has_saved(id) }
+      }
+
+      prove every id: OrderId {
+        if id.room == order.id.room and id.number < order.id.number { order.after.has(id) }
+      }
+
+      saved.add(order.id)
+    }
+  }
+
+  orders.filter(order => not saved.has(order.id))
 }
 
 // The orders that their rooms lost in a crash, as they happened.
