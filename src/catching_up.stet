@@ -146,6 +146,19 @@ fn exchange(edit node: Node, edit room: Node, poll: Message, chatter: Chatter) {
   if answer.to != node.id { return }
 
   replies = deliver(edit node, room.id, answer.message, chatter.before_answer)
+  prove gains_the_oldest((old room).applied(), (old node).board.ledger, node.board.ledger)
+
+  // The oldest order that the room lacked has reached it meanwhile, or is the first handed back.
+  spec unseen = node.board.ledger.unseen_by(room.board.ledger.clock(), orders_per_message)
+  prove every at, order in (old node).applied() {
+    if every earlier in 0..at {
+      (old room).board.ledger.has((old node).applied()[earlier].id)
+    } {
+      room.board.ledger.has(order.id)
+        or (unseen.first() == order and room.board.ledger.is_ready(order))
+    }
+  }
+
   hand_back = replies.last() else return
   if hand_back.to != room.id { return }
 
