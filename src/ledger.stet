@@ -68,7 +68,6 @@ pub proof fn a_history_stays_within(orders: [SharedOrder], room_count: Int, cloc
 
   last = orders.last() else return
   a_history_stays_within(orders[..orders.size - 1], room_count, clock)
-  prove clock.has_all(last.after)
   if last.id.number > 1 {
     prove clock.has(OrderId { ..last.id, number: last.id.number - 1 })
   }

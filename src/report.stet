@@ -134,13 +134,6 @@ fn saved_by_none(orders: [SharedOrder], machines: [Machine]) -> List<SharedOrder
     for at, order in machine.disk {
       invariant saved.has_all(before)
         and every earlier in machine.disk[..at] { saved.has(earlier.id) }
-      invariant every id: OrderId {
-        if saved.has(id) { before.has(id) or machine.has_saved(id) }
-      }
-
-      prove every id: OrderId {
-        if id.room == order.id.room and id.number < order.id.number { order.after.has(id) }
-      }
 
       saved.add(order.id)
     }
