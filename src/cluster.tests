@@ -182,7 +182,8 @@ test "a phoned cancellation is applied at once, with what it depends on and what
   expect cluster.follows(bus12) == [:cancel]
 }
 
-test "a bus that crashes while saving a call gets the rest from the next" (seed: Int) {
+test "a bus that crashes while saving a call gets the rest from the next" (drawn: Int) {
+  seed = each(drawn, 129)  // With 129, the radio brings bus14 an order just after the call.
   events = """
     08:00 bus12 out-of-range
     08:01 north detour 7A via Quay
@@ -193,8 +194,8 @@ test "a bus that crashes while saving a call gets the rest from the next" (seed:
     08:05 north phone bus12 7A
     """
   crashed = played(events, seed)
-  crash = crashed.timeline.last() else panic("the run has events")
-  expect crash.at == 8h + 5m and crash.node == bus12
+  crash = crashed.timeline.last_where(entry => entry.node == bus12) else panic("it has events")
+  expect crash.at == 8h + 5m
   expect crash.what == :crashed_on_save(3 - crashed.history(bus12).size)
 
   again = played(events + "\n08:06 bus12 restart\n08:07 north phone bus12 7A", seed)
