@@ -59,8 +59,8 @@ None.
 - A room that's down skips the script's orders, calls and crashes. One that's only out of range
   still gives orders. Restarting a running node reboots it, and calls off a `crash-on-save`.
 - A call isn't an order, so it takes no number, and isn't counted as issued, skipped or lost.
-- A call goes one way. The room doesn't read out orders that it's only holding, and learns nothing
-  from the bus, which may later hand the phoned orders to other rooms by radio.
+- A call goes one way. The room doesn't read out orders that it's only holding, and gets none from
+  the bus, which may later hand the phoned orders to other rooms by radio.
 - If a call releases a held order for its trip, that order is read out too, so it's also shown and
   counted as an ignored repeat, as it would be in a radio message.
   A held order for another trip isn't, even if it ends one that the call brings.

@@ -78,7 +78,9 @@ An event is a time (`HH:MM` or `HH:MM:SS`, up to `999:59:59`), a node, and one o
   the node is out of range when it lands, and brings at most 32 orders. So a bus can stay behind for
   as long as each spell in range is shorter than a round trip, or its link is cut whenever it polls
   the only running room. A restart begins the turns again, so if the polls sent at once are lost, a
-  bus that restarts every 30 seconds only tries one room.
+  bus that restarts every 30 seconds only tries one room. An answer with nothing new prompts no
+  further poll, so if two rooms send the same 32 orders, any more that only the second has wait for
+  its turn, or the node's next return.
 - **Phone calls.** The room reads out the trip's orders that it has issued or applied and the bus
   hasn't. For each order that the bus will apply, including a held one that's released, it adds those
   that the order depends on and all that it has that end it, even for other trips. Those bring more
@@ -115,7 +117,7 @@ memory: a day with 8 rooms, 1,000 buses and 5,000 orders takes about 8 seconds a
 orders that rooms give for one trip while out of touch are compared in pairs, so thousands of those
 cost much more. So do thousands of orders in one minute, as nearly all arrive early and prompt a
 poll. A call looks through the room's orders from the oldest that the bus lacks to the newest that
-it brings, so 50,000 calls that each pass over 50,000 unrelated orders take about 40 seconds.
+it brings, so 50,000 calls that each pass over 50,000 unrelated orders take about 25 seconds.
 
 ## What's proved, and what isn't
 **Proved of a node,** for any messages in any order:
@@ -165,8 +167,8 @@ catches up. On a slow link, many polls overlap and bring the same orders.
 - A call takes no time, and leaves the radio as it was.
 
 The rest of a call is only tested: that a script's `phone` makes it, that the room is told all that
-the bus has applied, that it doesn't count on an order that stays held, and what the timeline and
-totals show.
+the bus has applied, that nothing comes on account of an order that stays held, and what the
+timeline and totals show.
 
 **Proved of the simulation,** through any crashes and restarts (src/machine.stet, src/cluster.stet):
 - A running node has applied exactly the orders on its disk. A disk never loses an order, and never

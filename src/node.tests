@@ -211,7 +211,7 @@ test "a call about a trip that the room has no orders for brings nothing" {
   expect phone(edit node, [order_from(north, [0, 0], trip: "9")]) == Step {}
 }
 
-test "a call leaves out another trip's order that none of its own depends on or is ended by" {
+test "a call leaves out another trip's order unless one in it depends on that, or is ended by it" {
   needed = order_from(south, [0, 0], trip: "9")
   unrelated = order_from(north, [0, 0], trip: "9")
   cancel = order_from(south, [0, 1])
