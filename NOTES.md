@@ -28,54 +28,56 @@ None.
 12. No stray line ending hides an order.
 
 ## Other rules
+### Orders
 - Every bus applies every order, for all trips, since an order can depend on one for another trip.
-- A bus that's catching up applies the orders that it missed one after another, so it may follow a
-  detour for a moment, until the lift that comes after it arrives.
+- Orders are kept for the whole run, and never expire.
+- A lift with nothing to end is still issued.
+- Each clashing pair is reported by itself, so its winner needn't be what the trip follows. Buses
+  report no clashes.
+- A clash's status counts even an order that only its own room has, but not a lost or skipped one.
+  The timeline doesn't give the status.
+
+### Crashes and outages
+- A node that's down skips the script's orders, calls and crashes. A room that's only out of range
+  still gives orders.
+- Restarting a running node reboots it, and calls off a `crash-on-save`.
+- An order whose room crashes while saving it is either kept, and spreads once the room restarts, or
+  lost. A lost order was never issued, takes no number and doesn't fail the run. The timeline names
+  it where it's lost. The summary lists any lost orders as they happened, just above the totals, and
+  counts them last.
+- A crash also costs a node the orders that it was sent and hadn't saved. Those can be fetched again,
+  so they aren't listed or counted as lost. Only `crash-on-save` puts a count in the timeline, of the
+  orders that its save left out. Held orders are forgotten with no count, as in a plain `crash`.
+- The polls at a restart, a reboot or a return to range are counted and lost like any other. The
+  polls every 30 seconds keep their times, and give up no turn to them. None are sent at the start
+  of a run, or by `in-range` if the node is down or already in range.
+- A bus that's catching up may follow an order that was ended long ago, until it gets the one that
+  ends it. That can take hours.
 - Buses don't pass orders to each other, so a bus stays as it is while no room is within reach or
   phones it. If two rooms clash and then stay down, buses that heard different sides follow
   different orders, and the run passes, with those buses listed as behind.
-- A cancellation ends the detour and the short turn that its room knew of. So if a short turn then
-  puts the trip back on the road, the detour has to be given again.
-- A lift ends only the orders that its room knew of, so a detour that another room gave meanwhile
-  stands, even by the same road. A lift with nothing to end is still issued.
-- Buses share a row of the summary when it shows the same for them, even if their orders differ.
-- Only rooms report clashes, once they have both orders, and buses warn nobody. If a run ends before
-  any room has both, the summary lists the clash as reported by "no room yet", and the run passes.
-- Orders that say exactly the same don't clash. Two detours by different roads do.
-- Each clashing pair is reported once by each room, and listed, even if it's closed. So the winner
-  of a pair needn't be what the trip follows now.
-- A clash's status goes by all the orders issued in the run, even one that only its own room has. A
-  lost or skipped order closes nothing. The timeline doesn't give the status.
-- An order whose room crashes while saving it is either kept, and reaches everyone after the room
-  restarts, or lost. A lost order was never issued, takes no number and doesn't fail the run.
-- The timeline names a lost order where it's lost. The summary lists them as they happened, in a
-  section just above the totals, and counts them last, unless there are none.
-- The summary names each issued order that no bus has applied by the end, even an ended one, as they
-  were issued: `No bus has north#2 (cancel 7A).` A bus that's down counts by what it saved, and
-  holding an order doesn't count. The lines are a section between the nodes that are behind and the
-  lost orders, left out if empty. They change no total, clash status or exit code.
-- Orders that a node was sent, and didn't save before it crashed, can be fetched again. The timeline
-  says how many there were, and they aren't listed or counted as lost.
-- A room that's down skips the script's orders, calls and crashes. One that's only out of range
-  still gives orders. Restarting a running node reboots it, and calls off a `crash-on-save`.
+
+### Calls
 - A call isn't an order, so it takes no number, and isn't counted as issued, skipped or lost.
 - A call goes one way. The room doesn't read out orders that it's only holding, and gets none from
   the bus, which may later hand the phoned orders to other rooms by radio.
 - If a call releases a held order for its trip, that order is read out too, so it's also shown and
-  counted as an ignored repeat, as it would be in a radio message.
-  A held order for another trip isn't, even if it ends one that the call brings.
+  counted as an ignored repeat. A held order for another trip isn't, even if it ends one that the
+  call brings.
 - A call doesn't bring what ends an order that the bus had applied before it, unless that's needed
   for another reason. So a bus that crashes in a call may keep another trip's detour without its
   lift, until the radio or a call about that trip brings it.
-- The polls at a restart are sent once, and are counted and lost like any other. A reboot sends them
-  too, but the start of a run doesn't. They take no turn from the polls every 30 seconds, whose
-  times a restart doesn't move, and whose turns it begins again.
-- The polls on coming back in range are also sent once, and counted and lost like any other. The
-  polls every 30 seconds keep their times and turns. `in-range` sends nothing if the node is down or
-  already in range, and `mend` sends nothing.
+
+### Scripts and runs
 - A comment begins at its `#`, so an invisible character before that makes a bad script.
 - A script's events may be in any order. Those with the same time happen as written.
 - After its last event, a run goes on until every running node has the same orders as each running
-  room that it can reach. A node that's left down or cut off is listed, and isn't a failure. The run
-  fails if a day, plus three times the longest delay, goes by with no order applied.
-- Orders are kept for the whole run, and never expire.
+  room that it can reach. It fails if a day, plus three times the longest delay, goes by with no
+  order applied. A node that's left down or cut off isn't a failure, and nor is a clash of which no
+  room has both sides.
+
+### The summary
+- Buses share a row when it shows the same for them, even if their orders differ.
+- `No bus has` names each issued order that no bus has applied, even an ended one, as they were
+  issued. A bus that's down counts by what it saved, and holding an order doesn't count. The lines
+  are a section between the nodes that are behind and the lost orders, left out if empty.
