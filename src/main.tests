@@ -62,3 +62,37 @@ test "a generated script can be run" with scenarios {
     expect run_command("generate --rooms 0").exit_code == 2
   })
 }
+
+test "`--seed` takes the place of the script's seed" with scenarios {
+  // With seed 1, this order would be lost.
+  expect_output(
+    "run - --timeline --seed 2",
+    """
+      rooms north
+      buses bus12
+      loss 0%
+      repeat 0%
+      delay 1s to 1s
+      seed 1
+      08:00 north crash-on-save
+      08:01 north detour 7A via Quay
+      08:03 north restart
+      """,
+    """
+      08:00:00 north * crash-on-save
+      08:01:00 north issues north#1 (detour 7A via Quay)
+      08:01:00 north crashes while saving, and loses 0 orders
+      08:03:00 north * restart
+      08:03:17 bus12 applies north#1 (detour 7A via Quay)
+
+      Trip  Buses   Following
+      7A    1 of 1  north#1 (detour 7A via Quay)
+
+      Orders: 1 issued.
+      Radio: 8 sent, 0 repeated, 0 lost.
+      Arrivals: 0 held as early, 0 ignored as repeats.
+      OK: no order was applied early or twice.
+      OK: every node had every order by 08:03:17.
+      """,
+  )
+}

@@ -201,3 +201,32 @@ test "a clash that no room has reported has a status too" with scenarios {
       """,
   )
 }
+
+test "three rooms' orders clash in pairs, but not two that agree or are for 7A and 7a"
+    with scenarios {
+  expect_summary(
+    """
+      rooms north south east
+      buses bus12
+      08:00 east detour 7A via Quay
+      08:00 south detour 7A via Mill Street
+      08:00 north detour 7A via Quay
+      08:01 south cancel 7a
+      """,
+    """
+      Trip  Buses   Following
+      7A    1 of 1  north#1 (detour 7A via Quay)
+      7a    1 of 1  south#2 (cancel 7a)
+
+      Clash at  Reported by         Status  Orders
+      08:00:01  south, north, east  open    south#1 (detour 7A via Mill Street) beats east#1 (detour 7A via Quay)
+      08:00:01  north, south, east  open    north#1 (detour 7A via Quay) beats south#1 (detour 7A via Mill Street)
+
+      Orders: 4 issued.
+      Radio: 26 sent, 0 repeated, 0 lost.
+      Arrivals: 0 held as early, 3 ignored as repeats.
+      OK: no order was applied early or twice.
+      OK: every node had every order by 08:01:01.
+      """,
+  )
+}

@@ -129,3 +129,39 @@ test "an order that was saved in a crash and never sent is named" with scenarios
       """,
   )
 }
+
+test "a plain crash forgets a held order with no count, and the bus fetches it again"
+    with scenarios {
+  expect_timeline(
+    """
+      rooms north
+      buses bus12
+      08:00:00 north cut bus12
+      08:00:01 north detour 7A via Quay
+      08:00:02 north mend bus12
+      08:00:02 north lift 7A
+      08:00:03 bus12 crash
+      08:01:00 bus12 restart
+      """,
+    """
+      08:00:00 north * cut bus12
+      08:00:01 north issues north#1 (detour 7A via Quay)
+      08:00:02 north * mend bus12
+      08:00:02 north issues north#2 (lift 7A)
+      08:00:03 bus12 holds north#2, which came early
+      08:00:03 bus12 * crash
+      08:01:00 bus12 * restart
+      08:01:02 bus12 applies north#1 (detour 7A via Quay)
+      08:01:02 bus12 applies north#2 (lift 7A)
+
+      Trip  Buses   Following
+      7A    1 of 1  north#2 (lift 7A)
+
+      Orders: 2 issued.
+      Radio: 7 sent, 0 repeated, 1 lost.
+      Arrivals: 1 held as early, 0 ignored as repeats.
+      OK: no order was applied early or twice.
+      OK: every node had every order by 08:01:02.
+      """,
+  )
+}

@@ -1,6 +1,6 @@
 // Whole runs that show catching up after trouble with the radio.
 import server/scenarios { CommandResult, run_command }
-import /src/main { expect_timeline, run_events, run_perfectly, with_tool }
+import /src/main { expect_summary, expect_timeline, run_events, run_perfectly, with_tool }
 
 test "a bus catches up from another room after an outage and a crash" with scenarios {
   with_tool(() => {
@@ -114,5 +114,83 @@ test "a run in which a bus can't catch up fails" with scenarios {
     expect result.stdout.ends_with(
       "FAILED: some nodes were still behind after a day with no progress.\n"
     )
+  })
+}
+
+test "`slow` on a cut link ends the cut" with scenarios {
+  expect_timeline(
+    """
+      rooms north
+      buses bus12
+      08:00 north cut bus12
+      08:01 north cancel 7A
+      08:05 bus12 slow north by 1m
+      """,
+    """
+      08:00:00 north * cut bus12
+      08:01:00 north issues north#1 (cancel 7A)
+      08:05:00 bus12 * slow north by 1m0s
+      08:07:17 bus12 applies north#1 (cancel 7A)
+      08:07:47 bus12 ignores north#1, which it already has
+      08:08:17 bus12 ignores north#1, which it already has
+      08:08:47 bus12 ignores north#1, which it already has
+      08:09:17 bus12 ignores north#1, which it already has
+
+      Trip  Buses   Following
+      7A    1 of 1  north#1 (cancel 7A)
+
+      Orders: 1 issued.
+      Radio: 25 sent, 0 repeated, 11 lost.
+      Arrivals: 0 held as early, 4 ignored as repeats.
+      OK: no order was applied early or twice.
+      OK: every node had every order by 08:07:17.
+      """,
+  )
+}
+
+test "a bus that missed 33 orders needs two round trips, however slow its link is" with scenarios {
+  var script = """
+    rooms north
+    buses bus12
+    08:00 bus12 out-of-range
+    09:00 north slow bus12 by 40m
+    09:00 bus12 in-range
+
+    """
+  for n in 1..=33 {
+    script.add("08:{n.zero_pad(2)} north detour 7A via Gate #{n}\n")
+  }
+
+  expect_summary(script, """
+    Trip  Buses   Following
+    7A    1 of 1  north#33 (detour 7A via Gate #33)
+
+    Orders: 33 issued.
+    Radio: 957 sent, 0 repeated, 153 lost.
+    Arrivals: 0 held as early, 5,280 ignored as repeats.
+    OK: no order was applied early or twice.
+    OK: every node had every order by 11:40:04.
+    """)
+}
+
+test "a failed run still prints its whole summary" with scenarios {
+  script = "rooms north\nbuses bus12\nloss 100%\nrepeat 0%\n08:00 north cancel 7A\n"
+  summary = """
+    Trip  Buses   Following
+    7A    1 of 1  no order yet
+
+    bus12 is running, and has 0 of 1 order.
+
+    No bus has north#1 (cancel 7A).
+
+    Orders: 1 issued.
+    Radio: 2,882 sent, 0 repeated, 2,882 lost.
+    Arrivals: 0 held as early, 0 ignored as repeats.
+    OK: no order was applied early or twice.
+    FAILED: some nodes were still behind after a day with no progress.
+
+    """
+  with_tool(() => {
+    expect run_command("run -", input: script) == CommandResult { exit_code: 1, stdout: summary }
   })
 }
