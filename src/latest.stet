@@ -13,14 +13,15 @@ pub fn stands_in_for(later: Order, earlier: Order) -> Bool {
 pub type Latest {
   pub readonly added: ProofOnly<List<SharedOrder>> = proof_only([]),
   // A trip has at most one order here for each room and sort of action.
-  by_trip: Map<Text, List<SharedOrder>> = Map(),
+  stand_ins: Map<Text, List<SharedOrder>> = Map(),
 }
-  claim every trip, orders in @by_trip {
+  claim every trip, orders in @stand_ins {
     every order in orders { order.trip == trip and @added.has(order) }
   }
 
   claim every order in @added {
-    @by_trip.has(order.trip) and any later in @by_trip[order.trip] { stands_in_for(later, order) }
+    @stand_ins.has(order.trip)
+      and any later in @stand_ins[order.trip] { stands_in_for(later, order) }
   }
 
 pub fn Latest.new() -> Latest {
@@ -32,7 +33,7 @@ pub fn Latest.new() -> Latest {
 pub fn Latest.add(edit self, order: SharedOrder) {
   claim @added == old @added + [order]
 
-  edit orders = @by_trip.get_or_insert(order.trip, [])
+  edit orders = @stand_ins.get_or_insert(order.trip, [])
   orders.retain(earlier => not stands_in_for(order, earlier))
   orders.push(order)
   @added = proof_only(@added + [order])
@@ -47,6 +48,6 @@ pub fn Latest.for_trip(self, trip: Str) -> [SharedOrder] {
     }
   }
 
-  orders = @by_trip.get(trip) else return []
+  orders = @stand_ins.get(trip) else return []
   orders
 }

@@ -47,7 +47,7 @@ pub type Machine {
       and node.roster == @roster
       and node.applied() == @disk
       and node.holds_nothing_ready()
-      and node.clashes == @reported
+      and node.clashes() == @reported
   }
 
   // No clash is reported twice, and a restart will find those that were reported first.
@@ -150,8 +150,8 @@ pub fn Machine.handle(edit self, input: Input, edit luck: random.Rng) -> Outcome
   }
 
   @disk.extend(step.applied)
-  clashes = copy node.clashes[@reported_count..]
-  @reported_count = node.clashes.size
+  clashes = copy node.clashes()[@reported_count..]
+  @reported_count = node.clashes().size
   @reported = proof_only(@reported + clashes)
   Outcome { step, clashes }
 }
@@ -178,8 +178,8 @@ pub fn Machine.restart(edit self) -> Outcome {
 
   @crash()
   node = Node.start(@id, @roster, @disk)
-  clashes = copy node.clashes[@reported_count..]
-  @reported_count = node.clashes.size
+  clashes = copy node.clashes()[@reported_count..]
+  @reported_count = node.clashes().size
   @reported = proof_only(@reported + clashes)
   step = Step { sends: node.poll_every_room() }
   @node = node

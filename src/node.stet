@@ -4,8 +4,8 @@ part catching_up
 
 import ./board { Board }
 import ./call { Call, Heard, is_least_goal }
-import ./clash { Clash, clashes_among, for_trip, is_clash }
-import ./latest { Latest }
+import ./clash { Clash, clashes_among }
+import ./desk { Desk }
 import ./ledger { Ledger, can_follow, is_history }
 import ./order { Instruction, Order, OrderId, RoomId, SharedOrder, VectorClock }
 
@@ -58,11 +58,7 @@ pub type Node {
   pub readonly id: NodeId,
   pub readonly roster: Roster,
   pub readonly board: Board,
-  // What a room reports to its controllers, oldest first. A restart finds them again.
-  pub readonly clashes: List<Clash> = [],
-  // A room's applied orders by trip, so that it needn't search them all for a clash.
-  by_trip: Map<Text, List<SharedOrder>> = Map(),
-  latest: Latest = Latest(),  // Only a room keeps this, for its calls.
+  desk: Desk?,
   // Orders that came early. These aren't saved, so a crash loses them.
   waiting: Map<OrderId, SharedOrder> = Map(),
   next_room_to_poll: RoomId,
@@ -72,21 +68,15 @@ pub type Node {
   claim every method { @id == old @id and @roster == old @roster }
 
   claim every id, order in @waiting { order.id == id }
-  claim if @roster.is_room(@id) {
-    every trip: Text {
-      (@by_trip.get(trip) else []) == for_trip(@board.ledger.orders, trip)
-    }
-  }
 
-  claim if @roster.is_room(@id) { @latest.added == @board.ledger.orders }
+  // Each room has a desk, which knows of all that it has applied. A bus has none.
+  claim (@desk is not none) == @roster.is_room(@id)
+  claim if @desk is some(desk) { desk.is_in_step_with(@board.ledger) }
 
   // A held order is applied as soon as all that it depends on has been.
   claim every pub method {
     if (old self).holds_nothing_ready() { @holds_nothing_ready() }
   }
-
-  // Clashes are only ever added at the end of the list.
-  claim every method { (old @clashes).is_prefix_of(@clashes) }
 
   // Only a crash makes a node forget an order.
   claim every method {
@@ -97,35 +87,6 @@ pub type Node {
 
   // However busy a node is, no room loses its turn to be polled.
   claim every method except [poll] { @next_room_to_poll == old @next_room_to_poll }
-
-  // A room reports every clash among the orders that it has.
-  claim if @roster.is_room(@id) {
-    every winner in @board.ledger.orders {
-      every loser in @board.ledger.orders {
-        if is_clash(winner, loser) and not loser.outranks(winner) {
-          @clashes.has(Clash { winner, loser })
-        }
-      }
-    }
-  }
-
-  // Nothing else is reported as one.
-  claim every found in @clashes {
-    is_clash(found.winner, found.loser)
-      and found.winner.outranks(found.loser)
-      and @board.ledger.orders.has(found.winner)
-      and @board.ledger.orders.has(found.loser)
-  }
-
-  // No clash is listed twice.
-  claim @clashes.all_distinct(found => found)
-
-  // The list depends only on the orders that were applied, so a restart gives the same one.
-  claim @clashes == clashes_to_report(@roster.is_room(@id), @board.ledger.orders)
-
-pub spec fn clashes_to_report(is_room: Bool, orders: [SharedOrder]) -> [Clash] {
-  if is_room { clashes_among(orders) } else { [] }
-}
 
 pub spec fn Node.holds(self, order: SharedOrder) -> Bool { @waiting.get(order.id) == order }
 
@@ -146,7 +107,8 @@ pub fn Node.start(id: NodeId, roster: Roster, saved: [SharedOrder]) -> Node {
 
   // Nodes begin with different rooms, to spread their polls.
   next_room_to_poll = id % roster.room_count
-  var node = Node { id, roster, board: Board(roster.room_count), next_room_to_poll }
+  desk = if roster.is_room(id) { Desk() } else { none }
+  var node = Node { id, roster, board: Board(roster.room_count), desk, next_room_to_poll }
   for at, order in saved {
     invariant node.applied() == saved[..at]
 
@@ -318,7 +280,8 @@ pub fn Node.read_out(self, trip: Str, bus: Heard) -> Call {
   claim result.orders
     == @applied().filter(order => result.goal.has(order.id) and not bus.applied.has(order.id))
 
-  Call(@board.ledger, @latest, trip, bus)
+  desk = @desk else panic("every room has a desk")
+  Call(@board.ledger, desk.latest, trip, bus)
 }
 
 // A bus takes a call's orders as it would one message's, but sends nothing.
@@ -436,20 +399,27 @@ fn Node.apply(edit self, order: SharedOrder) {
     if @holds(held) { (old self).holds(held) }
   }
 
-  if @roster.is_room(@id) {
-    edit same_trip = @by_trip.get_or_insert(order.trip, [])
-    @clashes.append(clash.find(@board.ledger, order, same_trip))
-    same_trip.push(order)
-    @latest.add(order)
-  }
-
+  if edit @desk is some(desk) { desk.add(order, @board.ledger) }
   @board.apply(order)
   _ = @waiting.swap_remove(order.id)
+}
+
+pub spec fn clashes_to_report(is_room: Bool, orders: [SharedOrder]) -> [Clash] {
+  if is_room { clashes_among(orders) } else { [] }
+}
+
+// What a room reports to its controllers, oldest first. A bus reports nothing.
+pub fn Node.clashes(self) -> [Clash] {
+  claim result == clashes_to_report(@roster.is_room(@id), @applied())
+  claim result.all_distinct(found => found)
+
+  desk = @desk else return []
+  desk.clashes
 }
 
 // A room that restarts finds the clashes that it had before, in the same order.
 pub proof fn a_restart_finds_the_same_clashes(node: Node) {
   claim if Node.start(node.id, node.roster, node.applied()) returns restarted {
-    restarted.clashes == node.clashes
+    restarted.clashes() == node.clashes()
   }
 }

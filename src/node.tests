@@ -159,7 +159,7 @@ test "a repeated piece of a catch-up prompts no second poll" {
 fn reported(orders: [SharedOrder]) -> List<Clash> {
   var room = Node.start(2, Roster { room_count: 3, node_count: 3 }, [])
   _ = room.receive(north, :orders(copy orders))
-  room.clashes
+  room.clashes()
 }
 
 test "a clash is reported once, whichever order arrives first" {
@@ -189,7 +189,7 @@ test "a clash is reported even if one side was lifted before the other arrived" 
 test "a room that crashed before it could report a clash does so when it restarts" {
   cancel = order_from(south, [0, 0], :cancel)
   room = Node.start(north, roster, [detour(), cancel])
-  expect room.clashes == [Clash { winner: cancel, loser: detour() }]
+  expect room.clashes() == [Clash { winner: cancel, loser: detour() }]
 }
 
 // What the bus does when north, which has applied these orders, phones it about 7A.
