@@ -140,34 +140,25 @@ fn Cluster.deliver(edit self, due: Duration) {
 }
 
 fn Cluster.perform(edit self, event: Event) {
-  id = event.node
-  edit machine = @machines[id]
-  if machine.node is none and event.change is :issue(_) | :phone(_, _) | :crash | :crash_on_save {
-    @record(id, :refused(Frozen.of(event.change)))
+  Event { node: id, change, .. } = event
+  if @machines[id].node is none and change is :issue(_) | :phone(_, _) | :crash | :crash_on_save {
+    @record(id, :refused(Frozen.of(change)))
     return
   }
 
-  var outcome = Outcome {}
-  match event.change {
-    :issue(instruction) => {
-      @drive(id, :instruction(instruction))
-      return
-    }
-    :phone(bus, trip) => {
-      @record(id, :changed(Frozen.of(event.change)))
-      @phone(id, bus, trip)
-      return
-    }
-    :crash => machine.crash()
-    :crash_on_save => machine.crash_on_next_save()
-    :restart => outcome = machine.restart()
+  // An event is recorded first, so that it comes ahead of what it causes, such as the orders that a
+  // call brings. An order is only recorded once it's known to be issued or lost.
+  if change is not :issue(_) { @record(id, :changed(Frozen.of(change))) }
+  match change {
+    :issue(instruction) => @drive(id, :instruction(instruction))
+    :phone(bus, trip) => @phone(id, bus, trip)
+    :crash => @machines[id].crash()
+    :crash_on_save => @machines[id].crash_on_next_save()
+    :restart => @drive(id, :restart)
     :out_of_range => @radio.set_in_range(id, false)
     :in_range => @bring_in_range(id)
     :link(to, link) => @radio.set_link(id, to, link)
   }
-
-  @record(id, :changed(Frozen.of(event.change)))
-  @publish(id, outcome)
 }
 
 fn Cluster.bring_in_range(edit self, id: NodeId) {

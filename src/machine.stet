@@ -9,6 +9,7 @@ import ./order { Instruction, OrderId, SharedOrder }
 
 pub type Input =
   | poll_timer
+  | restart  // The node starts again from the disk, whether or not it was down.
   | back_in_range
   | message(from: NodeId, Message)
   | instruction(Instruction)
@@ -79,6 +80,11 @@ pub fn Machine.handle(edit self, input: Input, edit luck: random.Rng) -> Outcome
     }
   }
 
+  // A restart brings the node up, saves nothing, and polls every other room.
+  claim if input is :restart {
+    @node is some(node) and result.step == Step { sends: node.poll_every_room() }
+  }
+
   // A running node that's back in range polls every other room, and keeps its place in the turns.
   claim if input is :back_in_range and old @node is some(node) {
     result.step.sends == node.poll_every_room() and identical(@node, old @node)
@@ -119,10 +125,15 @@ pub fn Machine.handle(edit self, input: Input, edit luck: random.Rng) -> Outcome
   claim if old @node is not none and not old @will_crash_on_save { @node is not none }
   claim if @node is none { result.step.sends.is_empty() and result.clashes.is_empty() }
 
+  if input is :restart {
+    @crash()
+    @node = Node.start(@id, @roster, @disk)
+  }
+
   edit node = @node else return Outcome {}
   step = match input {
     :poll_timer => node.poll()
-    :back_in_range => Step { sends: node.poll_every_room() }
+    :restart | :back_in_range => Step { sends: node.poll_every_room() }
     :message(from, message) => node.receive(from, message)
     :instruction(instruction) => node.issue(instruction)
     :call(call) => node.answer_call(call)
@@ -150,6 +161,8 @@ pub fn Machine.handle(edit self, input: Input, edit luck: random.Rng) -> Outcome
   }
 
   @disk.extend(step.applied)
+
+  // After a restart, these are the clashes that it had saved but not yet reported.
   clashes = copy node.clashes()[@reported_count..]
   @reported_count = node.clashes().size
   @reported = proof_only(@reported + clashes)
@@ -167,21 +180,4 @@ pub fn Machine.crash_on_next_save(edit self) {
   claim @disk == old @disk and @reported == old @reported
 
   @will_crash_on_save = true
-}
-
-// Starts the node again from the disk. It reports the clashes that it saved but hadn't yet
-// reported, and polls every other room.
-pub fn Machine.restart(edit self) -> Outcome {
-  claim @node is not none and @disk == old @disk
-  claim @reported == old @reported + result.clashes
-  claim @node is some(node) and result.step == Step { sends: node.poll_every_room() }
-
-  @crash()
-  node = Node.start(@id, @roster, @disk)
-  clashes = copy node.clashes()[@reported_count..]
-  @reported_count = node.clashes().size
-  @reported = proof_only(@reported + clashes)
-  step = Step { sends: node.poll_every_room() }
-  @node = node
-  Outcome { step, clashes }
 }

@@ -20,10 +20,10 @@ test "a room reports each clash once, however much of a save its crash keeps" (s
     == Outcome { step: Step { applied: copy rivals[1..][..saved] }, loss: :received(2 - saved) }
   expect room.node is none
 
-  reported.append(room.restart().clashes)
+  reported.append(room.handle(:restart, edit luck).clashes)
   expect reported.size == 1 + saved
   reported.append(room.handle(souths(rivals), edit luck).clashes)
-  expect room.restart().clashes == []
+  expect room.handle(:restart, edit luck).clashes == []
   expect reported == rivals.map(loser => Clash { winner: own, loser })
   expect room.disk == [own] + rivals
 }
@@ -38,6 +38,6 @@ test "a machine that's down does nothing" {
 test "a restart calls off a crash on save" {
   var luck = random.new(1), room = Machine(north, roster)
   room.crash_on_next_save()
-  _ = room.restart()
+  _ = room.handle(:restart, edit luck)
   expect room.handle(souths([order_from(south, [0, 0])]), edit luck).loss is none
 }
