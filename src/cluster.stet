@@ -174,9 +174,7 @@ fn Cluster.phone(edit self, room: NodeId, bus: NodeId, trip: Str) {
   // A bus that stays running has saved every order that the room has for the trip.
   claim if @machines[room].node is not none and @machines[bus].node is not none {
     every order in @machines[room].disk {
-      if order.trip == trip {
-        any saved in @machines[bus].disk { saved.id == order.id }
-      }
+      if order.trip == trip { @machines[bus].has_saved(order.id) }
     }
   }
 

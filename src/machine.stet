@@ -93,9 +93,7 @@ pub fn Machine.handle(edit self, input: Input, edit luck: random.Rng) -> Outcome
   // A bus that stays running saves all that it's read out, and a call puts nothing on the air.
   claim if input is :call(call) and old @node is some(before) and @node is not none {
     if call.suits(@roster.room_count, before.board.ledger.clock()) {
-      every order in call.orders {
-        any saved in @disk { saved.id == order.id }
-      }
+      every order in call.orders { @has_saved(order.id) }
     }
   }
 
@@ -140,26 +138,13 @@ pub fn Machine.handle(edit self, input: Input, edit luck: random.Rng) -> Outcome
   }
 
   if @will_crash_on_save and not step.applied.is_empty() {
-    // Anything from none of the orders to all of them reaches the disk, and nothing is sent.
-    saved = step.applied[..luck.between(0, step.applied.size)]
-    proof ledger.a_history_can_be_cut(@disk + saved, node.applied(), @roster.room_count)
-    proof clash.later_orders_only_add_clashes(@disk, @disk + saved)
-    proof prefix_on(
-      @reported,
-      clashes_to_report(@roster.is_room(@id), @disk),
-      clashes_to_report(@roster.is_room(@id), @disk + saved),
-    )
-    @disk.extend(saved)
+    // This can't call `crash`, since the node is ahead of the disk until it's dropped.
     @node = none
     @will_crash_on_save = false
-    loss: Loss = match input {
-      :instruction(instruction) if saved.is_empty() => :own_order(instruction)
-      else => :received(step.applied.size - saved.size)
-    }
-
-    return Outcome { step: Step { applied: copy saved }, loss }
+    return @save_as_it_crashes(step.applied, input, edit luck)
   }
 
+  proof reports_stay_first(@reported, @roster.is_room(@id), @disk, step.applied)
   @disk.extend(step.applied)
 
   // After a restart, these are the clashes that it had saved but not yet reported.
@@ -167,6 +152,27 @@ pub fn Machine.handle(edit self, input: Input, edit luck: random.Rng) -> Outcome
   @reported_count = node.clashes().size
   @reported = proof_only(@reported + clashes)
   Outcome { step, clashes }
+}
+
+// Anything from none of the orders to all of them reaches the disk, and nothing is sent.
+fn Machine.save_as_it_crashes(
+  edit self,
+  orders: [SharedOrder],
+  input: Input,
+  edit luck: random.Rng,
+) -> Outcome {
+  proved require @node is none, is_history(@disk + orders, @roster.room_count)
+
+  saved = orders[..luck.between(0, orders.size)]
+  proof ledger.a_history_can_be_cut(@disk + saved, @disk + orders, @roster.room_count)
+  proof reports_stay_first(@reported, @roster.is_room(@id), @disk, saved)
+  @disk.extend(saved)
+  loss: Loss = match input {
+    :instruction(instruction) if saved.is_empty() => :own_order(instruction)
+    else => :received(orders.size - saved.size)
+  }
+
+  Outcome { step: Step { applied: copy saved }, loss }
 }
 
 pub fn Machine.crash(edit self) {
@@ -180,4 +186,18 @@ pub fn Machine.crash_on_next_save(edit self) {
   claim @disk == old @disk and @reported == old @reported
 
   @will_crash_on_save = true
+}
+
+// The clashes that have been reported still come first, whatever more is saved.
+proof fn reports_stay_first(
+  reported: [Clash],
+  is_room: Bool,
+  disk: [SharedOrder],
+  saved: [SharedOrder],
+) {
+  require reported.is_prefix_of(clashes_to_report(is_room, disk))
+  claim reported.is_prefix_of(clashes_to_report(is_room, disk + saved))
+
+  clash.later_orders_only_add_clashes(disk, disk + saved)
+  prefix_on(reported, clashes_to_report(is_room, disk), clashes_to_report(is_room, disk + saved))
 }
