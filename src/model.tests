@@ -33,7 +33,9 @@ fn Model.of(cluster: Cluster) -> Model {
 
   for at, entry in cluster.timeline {
     if entry.what is :changed(change) and change is :phone(bus, trip) {
-      model.expect_call(entry.node, bus, trip, lines_of_call(cluster.timeline[at..]))
+      expect not model.down.has(entry.node)
+      lines = lines_of_call(cluster.timeline[at..])
+      expect_call_shown(lines, bus, model.call(entry.node, bus, trip))
     }
 
     edit applied = model.applied[entry.node]
@@ -88,32 +90,11 @@ fn lines_of_call(from_call: [Entry]) -> [Entry] {
   from_call[1..][..end else from_call.size - 1]
 }
 
-// A call brings the trip's orders that the bus hasn't applied. For each order that the bus then
-// applies, even a held one, it brings what that depends on and what ends it.
-fn Model.expect_call(self, room: NodeId, bus: NodeId, trip: Str, lines: [Entry]) {
-  expect not @down.has(room)
-  unapplied = @applied[room].keys().filter(id => not @applied[bus].has(id))
-  own = unapplied.filter(id => @given[id].trip == trip)
-  if @down.has(bus) or own.is_empty() {
-    expect lines.is_empty()
-    return
-  }
+// A call's lines show all that it should bring, unless the bus crashes partway through saving that.
+fn expect_call_shown(lines: [Entry], bus: NodeId, call: CallResult) {
+  if call.applied.is_empty() { expect lines.is_empty() }
 
-  var due = Set.of(own)
-  loop {
-    has = @applied[bus].union(due)
-    released = @held[bus].keys().filter(id => has.has_all(@given[id].depends_on))
-    brought = unapplied.filter(id => {
-      due.any(other => @given[other].depends_on.has(id) or @ends(id, other))
-    })
-
-    more = (released + brought).filter(id => not has.has(id))
-    if more.is_empty() { break }
-    due.extend(more)
-  }
-
-  read_out = unapplied.filter(id => own.has(id) or (due.has(id) and not @held[bus].has(id)))
-  var applied = List<OrderId>(), ignored = List<OrderId>(), unsaved = 0
+  var applied = List<OrderId>(), ignored = List<OrderId>(), unsaved: Size? = none
   for line in lines {
     expect line.node == bus
     match line.what {
@@ -124,15 +105,50 @@ fn Model.expect_call(self, room: NodeId, bus: NodeId, trip: Str, lines: [Entry])
     }
   }
 
-  expect due.has_all(Set.of(applied)) and applied.size + unsaved == due.size
+  expect call.applied.has_all(Set.of(applied))
+  if unsaved is some(count) {
+    expect applied.size + count == call.applied.size and ignored.is_empty()
+  } else {
+    expect applied.size == call.applied.size and ignored == call.ignored
+  }
 
   // A held order is applied as soon as it can be, and the rest as the room got them.
-  fresh = read_out.filter(id => not @held[bus].has(id))
-  applied_fresh = applied.filter(id => not @held[bus].has(id))
-  expect applied_fresh[..] == fresh.first_items(applied_fresh.size)
+  fresh = applied.filter(id => call.fresh.has(id))
+  expect fresh[..] == call.fresh.first_items(fresh.size)
+}
 
-  has_crashed = lines.any(line => line.what is :crashed_on_save(_))
-  expect ignored == if has_crashed { [] } else { read_out.filter(id => @held[bus].has(id)) }
+// What a call should do at a bus that doesn't crash.
+data CallResult {
+  applied: Set<OrderId> = Set(),
+  fresh: List<OrderId> = [],    // those that it wasn't holding, in the order that the room got them
+  ignored: List<OrderId> = [],  // the trip's orders that it was holding
+}
+
+fn Model.call(self, room: NodeId, bus: NodeId, trip: Str) -> CallResult {
+  on_offer = @applied[room].keys().filter(id => not @applied[bus].has(id))
+  for_trip = on_offer.filter(id => @given[id].trip == trip)
+  if @down.has(bus) or for_trip.is_empty() { return CallResult {} }
+
+  var applied = Set.of(for_trip)
+  while @next_in_call(bus, applied, on_offer) is some(id) { applied.add(id) }
+  CallResult {
+    applied,
+    fresh: on_offer.filter(id => applied.has(id) and not @held[bus].has(id)),
+    ignored: for_trip.filter(id => @held[bus].has(id)),
+  }
+}
+
+// One more order that a bus applies in a call: a held one that those so far release, or else one of
+// the room's that one of them depends on or is ended by.
+fn Model.next_in_call(self, bus: NodeId, so_far: Set<OrderId>, on_offer: [OrderId]) -> OrderId? {
+  known = @applied[bus].union(so_far)
+  for id in @held[bus] {
+    if not known.has(id) and known.has_all(@given[id].depends_on) { return id }
+  }
+
+  on_offer.first_where(id => {
+    not known.has(id) and so_far.any(other => @given[other].depends_on.has(id) or @ends(id, other))
+  })
 }
 
 // The lowest wins a tie-break.
@@ -401,12 +417,22 @@ type Room = Int where 0 <= it < 3
 type Bus = Int where 3 <= it < 5
 type AnyNode = Int where 0 <= it < 5
 type Trip = first | second
-type Kind = quay | abbey | town_hall | hospital | cancel | lift | lift_detour | lift_short_turn
+
+type SampleAction =
+  | quay
+  | abbey
+  | town_hall
+  | hospital
+  | cancel
+  | lift
+  | lift_detour
+  | lift_short_turn
+
 type Pause = no_time | seconds | minutes | hours
 
 type Move =
-  | order(Room, Trip, Kind)
-  | everyone_orders(Kind, Kind, Kind)
+  | order(Room, Trip, SampleAction)
+  | everyone_orders(SampleAction, SampleAction, SampleAction)
   | phone(Room, Bus, Trip)
   | crash(AnyNode)
   | crash_on_save(AnyNode)
@@ -427,10 +453,10 @@ table length(pause: Pause) -> Duration {
   :hours   => 2h
 }
 
-fn issue(trip: Trip, kind: Kind) -> Change {
-  action: Action = match kind {
-    :quay | :abbey => :detour(kind.name)
-    :town_hall | :hospital => :short_turn(kind.name)
+fn issue(trip: Trip, sample: SampleAction) -> Change {
+  action: Action = match sample {
+    :quay | :abbey => :detour(sample.name)
+    :town_hall | :hospital => :short_turn(sample.name)
     :cancel => :cancel
     :lift => :lift
     :lift_detour => :lift_detour
@@ -442,7 +468,7 @@ fn issue(trip: Trip, kind: Kind) -> Change {
 
 fn changes(move: Move) -> List<(NodeId, Change)> {
   match move {
-    :order(room, trip, kind) => [(room, issue(trip, kind))]
+    :order(room, trip, sample) => [(room, issue(trip, sample))]
     :everyone_orders(a, b, c) => [
       (0, issue(:first, a)),
       (1, issue(:first, b)),
