@@ -1,5 +1,5 @@
 import ./cluster
-import ./model { expect_rules_hold }
+import ./model/runs { expect_rules_hold }
 
 type Few = Int where 1 <= it <= 4
 
