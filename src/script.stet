@@ -14,6 +14,8 @@ pub data Mistake { line: Size?, message: Text }
 
 type Invalid { message: Text }
 
+type Line = blank_or_comment | setting(words: List<Str>) | event(words: List<Str>)
+
 // The settings, which can't be used until they've all been read.
 type Header {
   rooms: List<Text> = [],
@@ -25,34 +27,15 @@ type Header {
 
 pub fn parse(text: Str) -> Scenario {
   var header = Header {}, event_lines = List<(Size, List<Str>)>()
+
+  // `lines` drops a byte-order mark from the start of the script, so that one isn't refused.
   for index, line in text.lines() {
-    if line.chars.first_where(is_stray_ending) is some(c) {
-      message = "{code_text(c)} is a stray line ending, as only LF or CR LF ends a line"
-      fail Mistake { line: index + 1, message }
-    }
-
-    words = unicode.words(line)
-    if words.is_empty() or words[0].starts_with("#") { continue }
-    if line.chars.first_where(is_invisible) is some(c) {
-      message = "{code_text(c)} is invisible, so only a comment may have it"
-      fail Mistake { line: index + 1, message }
-    }
-
-    if words.any(word => word.chars.any(c => c.is_unsafe_to_print())) {
-      fail Mistake { line: index + 1, message: "the line has a control character" }
-    }
-
-    // Only an event may have a word such as the last of `via Gate #2`.
-    is_event = words[0][0].is_digit()
-    if words.first_where(word => word == "#" or (word[0] == '#' and not is_event)) is some(mark) {
-      message = "`{mark}` begins a comment, which needs a line of its own"
-      fail Mistake { line: index + 1, message }
-    }
-
-    if is_event {
-      event_lines.push((index + 1, words))
-    } else {
-      header.read(words) catch e { fail Mistake { line: index + 1, message: e.message } }
+    match split_line(line) {
+      :blank_or_comment => {}
+      :setting(words) => header.read(words)
+      :event(words) => event_lines.push((index + 1, words))
+    } catch e {
+      fail Mistake { line: index + 1, message: e.message }
     }
   }
 
@@ -71,6 +54,42 @@ pub fn parse(text: Str) -> Scenario {
 
   events.sort_by(event => event.at)
   Scenario { rooms, buses, conditions, seed, events }
+}
+
+// Splits a line into words, and refuses any character or comment that it mustn't have.
+fn split_line(line: Str) -> Line {
+  refuse_stray_endings(line)
+
+  // Unlike `Str.words`, this splits at every Unicode space, so each acts as a plain one.
+  words = unicode.words(line)
+  if words.is_empty() or words[0].starts_with("#") { return :blank_or_comment }
+
+  refuse_hidden_characters(line, words)
+  is_event = words[0][0].is_digit()
+  refuse_trailing_comment(words, is_event)
+  if is_event { :event(words) } else { :setting(words) }
+}
+
+fn refuse_stray_endings(line: Str) {
+  c = line.chars.first_where(is_stray_ending) else return
+  fail Invalid { message: "{code_text(c)} is a stray line ending, as only LF or CR LF ends a line" }
+}
+
+fn refuse_hidden_characters(line: Str, words: [Str]) {
+  if line.chars.first_where(is_invisible) is some(c) {
+    fail Invalid { message: "{code_text(c)} is invisible, so only a comment may have it" }
+  }
+
+  // This looks at the words, since a tab between them is a control character too.
+  if words.any(word => word.chars.any(c => c.is_unsafe_to_print())) {
+    fail Invalid { message: "the line has a control character" }
+  }
+}
+
+// Only an event may have a word such as the last of `via Gate #2`.
+fn refuse_trailing_comment(words: [Str], is_event: Bool) {
+  mark = words.first_where(word => word == "#" or (word[0] == '#' and not is_event)) else return
+  fail Invalid { message: "`{mark}` begins a comment, which needs a line of its own" }
 }
 
 // An editor may show any of these as the end of a line.
