@@ -1,6 +1,11 @@
 import ./order { Action }
 import ./samples { order_from }
 
+const quay: Action = :detour("Quay")
+const abbey: Action = :detour("Abbey")
+const town_hall: Action = :short_turn("Town Hall")
+const hospital: Action = :short_turn("the hospital")
+
 // What trip 7A does once two rooms' orders have been applied in this order.
 fn actions_after(orders: [SharedOrder]) -> List<Action> {
   var board = Board(2)
@@ -19,7 +24,7 @@ test "a trip with no orders of its own follows none" {
   expect actions_after([order_from(0, [0, 0], trip: "9")]) == []
 }
 
-test "a later order replaces one that its room knew of, however severe that was" {
+test "a later order ends one that its room knew of, even one that would beat it in a clash" {
   cancel = order_from(0, [0, 0], :cancel)
   expect actions_after([cancel, order_from(0, [1, 0], :lift)]) == [:lift]
   expect actions_after([cancel, order_from(1, [1, 0], :lift)]) == [:lift]
@@ -30,39 +35,37 @@ test "an order for another trip replaces nothing" {
   expect actions_after([order_from(0, [0, 0], :cancel), other_trip]) == [:cancel]
 }
 
-test "of two clashing orders, the one that runs less of the trip wins" {
-  rising: List<Action> = [:lift, :detour("Mill Street"), :short_turn("Town Hall"), :cancel]
-  severe = each(1..4)
-  mild = each(0..3)
-  is_pair = rising[mild] is :detour(_) and rising[severe] is :short_turn(_)
-  if mild < severe and not is_pair {
-    expect_winner(order_from(0, [0, 0], rising[severe]), order_from(1, [0, 0], rising[mild]))
-    expect_winner(order_from(1, [0, 0], rising[severe]), order_from(0, [0, 0], rising[mild]))
-  }
+test "a cancellation wins any clash and a lift loses any, whichever room gave it" {
+  clashes: List<(Action, Action)> = [
+    (:cancel, quay),
+    (:cancel, town_hall),
+    (:cancel, :lift),
+    (quay, :lift),
+    (town_hall, :lift),
+  ]
+
+  (winner, loser) = each(clashes)
+  expect_winner(order_from(0, [0, 0], winner), order_from(1, [0, 0], loser))
+  expect_winner(order_from(1, [0, 0], winner), order_from(0, [0, 0], loser))
 }
 
-test "between equally severe orders, the first room wins" {
-  expect_winner(order_from(0, [0, 0], :detour("Quay")), order_from(1, [0, 0], :detour("Abbey")))
+test "between orders of one kind, the first room wins" {
+  expect_winner(order_from(0, [0, 0], quay), order_from(1, [0, 0], abbey))
 }
 
 test "a lift only ends the orders that its room knew of" {
   cancel = order_from(0, [0, 0], :cancel)
   lift = order_from(0, [1, 0], :lift)
-  detour = order_from(1, [0, 0], :detour("Quay"))
-  expect actions_after([cancel, lift, detour]) == [:detour("Quay")]
-  expect actions_after([cancel, detour, lift]) == [:detour("Quay")]
-  expect actions_after([detour, cancel, lift]) == [:detour("Quay")]
+  detour = order_from(1, [0, 0], quay)
+  expect actions_after([cancel, lift, detour]) == [quay]
+  expect actions_after([cancel, detour, lift]) == [quay]
+  expect actions_after([detour, cancel, lift]) == [quay]
 }
 
 test "a room that knows of both sides of a clash can settle it" {
-  clash = [order_from(0, [0, 0], :cancel), order_from(1, [0, 0], :detour("Quay"))]
+  clash = [order_from(0, [0, 0], :cancel), order_from(1, [0, 0], quay)]
   expect actions_after(clash + [order_from(1, [1, 1], :lift)]) == [:lift]
 }
-
-const quay: Action = :detour("Quay")
-const abbey: Action = :detour("Abbey")
-const town_hall: Action = :short_turn("Town Hall")
-const hospital: Action = :short_turn("the hospital")
 
 // What trip 7A does once one room has given these orders in turn.
 fn actions_after_giving(actions: [Action]) -> List<Action> {

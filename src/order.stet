@@ -102,19 +102,19 @@ pub fn Order.ends(self, other: Order) -> Bool {
   @trip == other.trip and @depends_on(other) and can_end(@action, other.kind())
 }
 
-// When rooms clash, the order that runs less of the trip wins.
-pub table severity(kind: Kind) -> Int {
-  :lift       => 0
-  :detour     => 1
-  :short_turn => 2
-  :cancel     => 3
+// A cancellation wins any clash, and a lift loses any. A detour and a short turn never clash with
+// each other, so neither ranks higher.
+pub table rank(kind: Kind) -> Int {
+  :lift                  => 0
+  :detour or :short_turn => 1
+  :cancel                => 2
 }
 
-// The tie-break. It reads nothing but the two orders, so every node decides alike. Between equally
-// severe orders, the room that's listed first wins.
+// The tie-break. It reads nothing but the two orders, so every node decides alike. Between orders
+// of one rank, the room that's listed first wins.
 pub fn Order.outranks(self, other: Order) -> Bool {
-  ours = severity(@kind())
-  theirs = severity(other.kind())
+  ours = rank(@kind())
+  theirs = rank(other.kind())
   if ours != theirs { return ours > theirs }
   if @id.room != other.id.room { return @id.room < other.id.room }
   @id.number > other.id.number
