@@ -142,7 +142,7 @@ fn Cluster.deliver(edit self, due: Duration) {
 fn Cluster.perform(edit self, event: Event) {
   Event { node: id, change, .. } = event
   if @machines[id].node is none and change is :issue(_) | :phone(_, _) | :crash | :crash_on_save {
-    @record(id, :refused(Frozen.of(change)))
+    @record(id, :skipped(Frozen.of(change)))
     return
   }
 

@@ -204,7 +204,7 @@ test "a bus that crashes while saving a call gets the rest from the next" (drawn
 
 test "a room that's down gives no orders" {
   cluster = played("08:00 north crash\n08:01 north cancel 7A\n08:02 north restart", 1)
-  expect cluster.timeline[1].what is :refused(_)
+  expect cluster.timeline[1].what is :skipped(_)
   expect cluster.history(north) == []
 }
 

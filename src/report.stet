@@ -34,7 +34,7 @@ pub fn Report.timeline_line(self, entry: Entry) -> Text {
     :ignored(order) => "ignores {@id_text(order.id)}, which it already has"
     :reported(clash) => "reports a clash: {@clash_text(clash)}"
     :changed(change) => "* {change_text(@scenario, change)}"
-    :refused(change) => "is down, so this is skipped: {change_text(@scenario, change)}"
+    :skipped(change) => "is down, so this is skipped: {change_text(@scenario, change)}"
     :lost(order) =>
       "crashes while saving, and never issues: {instruction_text(order.trip, order.action)}"
     :crashed_on_save(unsaved) =>
@@ -158,14 +158,14 @@ fn Report.losses(self) -> Text {
 fn Report.totals(self) -> Text {
   traffic = @cluster.radio.traffic
   timeline = @cluster.timeline
-  refused = timeline.count(entry => entry.what is :refused(change) and change is :issue(_))
+  skipped = timeline.count(entry => entry.what is :skipped(change) and change is :issue(_))
   lost = timeline.count(entry => entry.what is :lost(_))
   held = timeline.count(entry => entry.what is :held(_))
   ignored = timeline.count(entry => entry.what is :ignored(_))
-  refusals = if refused > 0 { ", {refused.with_commas()} skipped as the room was down" } else { "" }
+  skips = if skipped > 0 { ", {skipped.with_commas()} skipped as the room was down" } else { "" }
   losses = if lost > 0 { ", {lost.with_commas()} lost in a crash" } else { "" }
   """
-    Orders: {@orders.size.with_commas()} issued{refusals}{losses}.
+    Orders: {@orders.size.with_commas()} issued{skips}{losses}.
     Radio: {traffic.sent.with_commas()} sent, {traffic.repeated.with_commas()} repeated, {traffic.lost.with_commas()} lost.
     Arrivals: {held.with_commas()} held as early, {ignored.with_commas()} ignored as repeats.
 

@@ -12,7 +12,7 @@ pub type Happening =
   | ignored(SharedOrder)
   | reported(Clash)
   | changed(Frozen<Change>)         // any event of the scenario but an order
-  | refused(Frozen<Change>)         // The scenario asked it of a node that was down.
+  | skipped(Frozen<Change>)         // The scenario asked it of a node that was down.
   | lost(Frozen<Instruction>)       // A room crashed before it had saved its own new order.
   | crashed_on_save(unsaved: Size)  // any other crash while saving
 

@@ -50,7 +50,7 @@ pub fn replay(cluster: Cluster) -> Model {
         expect not model.down.has(entry.node)
         model.down.add(entry.node)
       }
-      :refused(_) => expect model.down.has(entry.node)
+      :skipped(_) => expect model.down.has(entry.node)
       :changed(change) if change is :crash => model.down.add(entry.node)
       :changed(change) if change is :restart => {
         _ = model.down.swap_remove(entry.node)
@@ -66,7 +66,7 @@ pub fn replay(cluster: Cluster) -> Model {
 // The lines that follow a call, up to the next event or moment. No radio here is instant.
 fn lines_of_call(from_call: [Entry]) -> [Entry] {
   end = from_call[1..].find_where(entry => {
-    entry.at != from_call[0].at or entry.what is :changed(_) | :refused(_) | :issued(_) | :lost(_)
+    entry.at != from_call[0].at or entry.what is :changed(_) | :skipped(_) | :issued(_) | :lost(_)
   })
 
   from_call[1..][..end else from_call.size - 1]
