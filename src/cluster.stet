@@ -103,7 +103,7 @@ fn Cluster.settle(edit self) {
   claim @is_caught_up() or @now > @last_progress + patience
 
   last_event = @now
-  while not @is_caught_up() or @radio.is_carrying_orders() {
+  while not @is_caught_up() or @radio.is_carrying_more_than_polls() {
     // A poll, its answer and a hand-back make three messages.
     if @now > max(last_event, @last_progress) + patience + @radio.longest_delay * 3 { return }
     @run_until(@now + poll_interval)

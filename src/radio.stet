@@ -83,7 +83,9 @@ fn Radio.happens(edit self, chance: Percent) -> Bool { @rng.below(100) < chance 
 // When the next packet is due, or none if nothing is in flight.
 pub fn Radio.next_due(self) -> Duration? { @in_flight.peek()?.due }
 
-pub fn Radio.is_carrying_orders(self) -> Bool {
+// Whether any orders or any answer to a poll is in flight. An answer counts even if it has no
+// orders, since it may prompt its receiver to hand some back.
+pub fn Radio.is_carrying_more_than_polls(self) -> Bool {
   @in_flight.unordered().any(flight => flight.packet.message is not :poll(_))
 }
 

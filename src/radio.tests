@@ -1,3 +1,5 @@
+import ./order { VectorClock }
+
 const perfect = Conditions { loss: 0, repeat: 0, min_delay: 1s, max_delay: 1s }
 
 fn packet(from: NodeId, to: NodeId) -> Packet { Packet { from, to, message: :orders([]) } }
@@ -52,4 +54,13 @@ test "a link is cut or slowed in both directions, and no other is" {
   radio.set_link(0, 2, :slow(1m))
   for (from, to) in [(0, 1), (1, 0), (0, 2), (2, 0), (0, 3)] { radio.send(0s, packet(from, to)) }
   expect arrivals(edit radio) == [(1s, 3), (61s, 2), (61s, 0)]
+}
+
+test "an answer with no orders is more than a poll" {
+  var radio = Radio(perfect, random.new(1))
+  clock = VectorClock { counts: [0] }
+  radio.send(0s, Packet { from: 1, to: 0, message: :poll(clock) })
+  expect not radio.is_carrying_more_than_polls()
+  radio.send(0s, Packet { from: 0, to: 1, message: :catch_up([], clock) })
+  expect radio.is_carrying_more_than_polls()
 }
