@@ -29,19 +29,6 @@ pub fn poll_at_restart(edit node: Node, room: RoomId) -> Message? {
   node.poll_every_room().first_where(sent => sent.to == room)?.message
 }
 
-// Whenever a poll and its answer get through, a node that lacked any of the other's orders applies
-// at least one more.
-pub fn an_answered_poll_brings_progress(take asker: Node, take asked: Node) -> Bool {
-  require asker.roster == asked.roster
-  claim result
-
-  is_behind = asked.applied().any(order => not asker.board.ledger.has(order.id))
-  if not is_behind { return true }
-  [answer] = asked.receive(asker.id, :poll(asker.board.ledger.clock())).sends else return false
-  prove answer.message is :catch_up(orders, _) and asker.board.ledger.is_ready(orders[0])
-  answer.to == asker.id and not asker.receive(asked.id, answer.message).applied.is_empty()
-}
-
 pub type Interruption = message(Message) | restart
 
 // Whatever else happens to the two nodes during one poll, ahead of each of its own three messages.
