@@ -113,6 +113,18 @@ pub proof fn same_orders_same_choice(a: Board, b: Board, trip: Str) {
   require every order in a.ledger.orders { b.ledger.orders.has(order) }
   require every order in b.ledger.orders { a.ledger.orders.has(order) }
   claim a.in_force(trip) == b.in_force(trip)
+
+  the_other_follows_it_too(a, b, trip)
+  the_other_follows_it_too(b, a, trip)
+}
+
+proof fn the_other_follows_it_too(a: Board, b: Board, trip: Str) {
+  require every order in a.ledger.orders { b.ledger.orders.has(order) }
+  require every order in b.ledger.orders { a.ledger.orders.has(order) }
+  claim every chosen in a.in_force(trip) { b.in_force(trip).has(chosen) }
+
+  prove every chosen in a.in_force(trip) { is_current(chosen, b.ledger.orders) }
+  prove every chosen in b.in_force(trip) { is_current(chosen, a.ledger.orders) }
 }
 
 // No bus runs a trip that a room has canceled, until a room that knew of that ends it.
