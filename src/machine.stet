@@ -164,6 +164,8 @@ fn Machine.save_as_it_crashes(
   proved require @node is none, is_history(@disk + orders, @roster.room_count)
 
   saved = orders[..luck.between(0, orders.size)]
+
+  // Wherever the save stops, the node can be restarted from the disk.
   proof ledger.a_history_can_be_cut(@disk + saved, @disk + orders, @roster.room_count)
   proof reports_stay_first(@reported, @roster.is_room(@id), @disk, saved)
   @disk.extend(saved)
@@ -198,6 +200,7 @@ proof fn reports_stay_first(
   require reported.is_prefix_of(clashes_to_report(is_room, disk))
   claim reported.is_prefix_of(clashes_to_report(is_room, disk + saved))
 
+  // The reports begin the disk's list of clashes, which begins the longer disk's.
   clash.later_orders_only_add_clashes(disk, disk + saved)
   prefix_on(reported, clashes_to_report(is_room, disk), clashes_to_report(is_room, disk + saved))
 }
