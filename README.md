@@ -1,21 +1,77 @@
 # Causal dispatch order delivery
 
-A simulated cluster of control rooms and buses. The rooms send detours, short turns and
-cancellations over a radio that loses, delays and repeats them, while nodes crash and buses go out
-of range for hours. No bus applies an order before those it depends on, or applies one twice.
+This program simulates control rooms that send orders to a city's buses by radio. An order is a
+detour, a cancellation, a short turn, which sends a bus back before the end of its route, or a lift,
+which takes one of those back. The radio loses, delays and repeats messages, rooms and buses crash,
+and buses go out of range for hours.
+
+You write a script of what happens in a day, and the program tells you what each bus ends up
+following. An order depends on every order that its room had issued or applied beforehand. No bus
+applies an order before those it depends on, so a lifted detour can't come back because its message
+was late. No bus applies an order twice. Both rules are proved, and [How sure each rule
+is](#how-sure-each-rule-is) goes through the rest. On this page, a *node* is a room or a bus.
 
 ## Running it
+Build the program, and play a script:
 
     stet build
-    tmp/main run examples/late-detour.txt --timeline
     tmp/main run examples/clash.txt
-    tmp/main run examples/outage.txt --timeline --seed 7
-    tmp/main generate --rooms 4 --buses 50 --orders 300 | tmp/main run -
 
-`run` plays a script, and prints what the buses follow, the clashes and which are still open, any
-orders that no bus has or that their rooms lost in a crash, and whether the rules held. The same
-script and seed always give the same run. `generate` prints the script of a random day. The first
-example's timeline is:
+That script names two rooms and three buses, and then says what happens to them:
+
+    # South's mast fails, so for an hour neither room knows what the other has ordered.
+    rooms north south
+    buses bus12 bus14 bus31
+
+    09:00 south out-of-range
+    09:10 north detour 7A via Mill Street
+    09:12 south detour 7A via Quay
+    09:15 south short-turn 7A at Town Hall
+    09:20 south cancel 31C
+    10:00 south in-range
+
+The same script and seed always give the same run, and this one prints this summary:
+
+    Trip  Buses   Following
+    31C   3 of 3  south#3 (cancel 31C)
+    7A    3 of 3  north#1 (detour 7A via Mill Street) and south#2 (short-turn 7A at Town Hall)
+
+    Clash at  Reported by   Status  Orders
+    10:00:19  north, south  open    north#1 (detour 7A via Mill Street) beats south#1 (detour 7A via Quay)
+
+    Orders: 4 issued.
+    Radio: 644 sent, 21 repeated, 475 lost.
+    Arrivals: 0 held as early, 6 ignored as repeats.
+    OK: no order was applied early or twice.
+    OK: every node had every order by 10:01:04.
+
+Both rooms gave trip 7A a detour while they couldn't hear each other. All three buses follow
+north's, since north is listed first, and they also make south's short turn. The clash is `open`
+because no room has given an order that settles it.
+
+### Reading the summary
+An order is named by its room and its number there, so `south#2` is south's second order. The
+summary has these parts, in this order, and leaves out any that would be empty.
+
+| Part | What it tells you |
+|-|-|
+| `Trip` | It shows what the running buses follow for each trip, and how many of all the buses do. A trip only has several rows if some buses are behind. |
+| `Clash at` | It lists each pair of clashing orders, when it was first reported, and by which rooms. An `open` clash still needs a decision, and a `closed` one doesn't. |
+| `bus12 is down, and has 3 of 4 orders` | A line like this names each node that's down or lacks an order. |
+| `No bus has` | These lines name each issued order that no bus has applied. |
+| `north lost an order in a crash` | These lines name each order that its room crashed before saving. It has to be given again. |
+| `Orders` | It counts the script's orders as issued, skipped because the room was down, or lost in a crash. |
+| `Radio` | It counts the messages that were sent, the extra copies that the radio made, and the copies that were lost, by chance or in an outage. |
+| `Arrivals` | It counts the times that a node held an order until it had those it depends on, or ignored one that it already had. |
+| `OK` or `FAILED` | These lines say whether the rules held, and whether and when the nodes caught up. |
+
+The exit code is 0 if the rules held, 1 if one was broken or the nodes couldn't catch up, 2 for a
+bad script or option, and 3 if the output couldn't be written. A pipe that's closed early, as by
+`| head`, ends the program quietly with 141.
+
+### More ways to run it
+With `--timeline`, the program prints all that happens to each node, ahead of the summary. In
+`tmp/main run examples/late-detour.txt --timeline`, a lift reaches a bus before its detour does:
 
     08:00:00 north * slow bus12 by 40m0s
     08:00:00 north issues north#1 (detour 7A via Mill Street)
@@ -28,9 +84,11 @@ example's timeline is:
     08:00:08 bus12 applies south#1 (lift 7A)
     08:40:01 bus12 ignores north#1, which it already has
 
-The exit code is 0 if the rules held, 1 if one was broken or the nodes couldn't catch up, 2 for a
-bad script or option, and 3 if the output couldn't be written. A pipe that's closed early, as by
-`| head`, ends the program quietly with 141.
+`--seed` takes the place of the script's seed. `generate` prints the script of a random day, and
+`run -` reads a script from standard input.
+
+    tmp/main run examples/outage.txt --timeline --seed 7
+    tmp/main generate --rooms 4 --buses 50 --orders 300 | tmp/main run -
 
 ## Scripts
 Each line is a setting, an event, or a comment that begins with `#`. A comment can't follow a

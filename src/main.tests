@@ -5,6 +5,7 @@ import server/scenarios { CommandResult, run_command }
 const late_detour: [u8] = embed "../examples/late-detour.txt"
 const clash: [u8] = embed "../examples/clash.txt"
 const outage: [u8] = embed "../examples/outage.txt"
+const readme: [u8] = embed "../README.md"
 
 // The machine has the examples as its files `late`, `clash` and `outage`.
 pub fn with_tool(scene: fn()) {
@@ -42,6 +43,20 @@ pub fn expect_summary(script: Str, lines: Str) {
 // The same, but the lines are its timeline and then its summary.
 pub fn expect_timeline(script: Str, lines: Str) {
   expect_output("run - --timeline", perfect_radio + script, lines)
+}
+
+// README.md has these lines as an indented block, after a colon.
+fn expect_in_readme(lines: Str) {
+  block = lines.lines().map(line => if line.is_empty() { "\n" } else { "    {line}\n" }).join("")
+  expect readme.contains(":\n\n{block}\n")
+}
+
+test "the examples in README.md run as shown" with scenarios {
+  with_tool(() => {
+    expect_in_readme(clash.utf8_lossy())
+    expect_in_readme(run_command("run clash").stdout)
+    expect_in_readme(run_command("run late --timeline").stdout.cut_text("\n\n").0)
+  })
 }
 
 test "a run depends only on its script and its seed" with scenarios {
