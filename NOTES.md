@@ -43,19 +43,13 @@ None.
 - Restarting a running node reboots it, and calls off a `crash-on-save`.
 - An order whose room crashes while saving it is either kept, and spreads once the room restarts, or
   lost. A lost order was never issued, takes no number and doesn't fail the run. The timeline names
-  it where it's lost. The summary lists any lost orders as they happened, just above the totals, and
-  counts them last.
+  it where it's lost, and the summary lists lost orders as they happened.
 - A crash also costs a node the orders that it was sent and hadn't saved. Those can be fetched again,
   so they aren't listed or counted as lost. Only `crash-on-save` puts a count in the timeline, of the
   orders that its save left out. Held orders are forgotten with no count, as in a plain `crash`.
 - The polls at a restart, a reboot or a return to range are counted and lost like any other. The
   polls every 30 seconds keep their times, and give up no turn to them. None are sent at the start
   of a run, or by `in-range` if the node is down or already in range.
-- A bus that's catching up may follow an order that was ended long ago, until it gets the one that
-  ends it. That can take hours.
-- Buses don't pass orders to each other, so a bus stays as it is while no room is within reach or
-  phones it. If two rooms clash and then stay down, buses that heard different sides follow
-  different orders, and the run passes, with those buses listed as behind.
 
 ### Calls
 - A call isn't an order, so it takes no number, and isn't counted as issued, skipped or lost.
@@ -70,7 +64,7 @@ None.
 
 ### Scripts and runs
 - A comment begins at its `#`, so an invisible character before that makes a bad script.
-- A script's events may be in any order. Those with the same time happen as written.
+- Events with the same time happen as written.
 - After its last event, a run goes on until every running node has the same orders as each running
   room that it can reach. It fails if a day, plus three times the longest delay, goes by with no
   order applied. A node that's left down or cut off isn't a failure, and nor is a clash of which no
@@ -78,6 +72,6 @@ None.
 
 ### The summary
 - Buses share a row when it shows the same for them, even if their orders differ.
-- `No bus has` names each issued order that no bus has applied, even an ended one, as they were
-  issued. A bus that's down counts by what it saved, and holding an order doesn't count. The lines
-  are a section between the nodes that are behind and the lost orders, left out if empty.
+- `No bus has` names even an ended order, and lists them as they were issued. A bus that's down
+  counts by what it saved, and holding an order doesn't count.
+- The `Orders` line leaves out the count of skipped or of lost orders if there are none.

@@ -100,8 +100,7 @@ character's code.
 
 A tab or any Unicode space, such as a no-break space, acts as a plain space. Outside comments, the
 invisible U+00AD, U+200B, U+2060 and U+FEFF make a bad script in the same way, though a byte-order
-mark may begin one. U+200C and U+200D are allowed. Words are otherwise compared exactly, so `7A` and
-`7a` are two trips, and so are two that only look alike, such as a Latin `A` and a Cyrillic one.
+mark may begin one. U+200C and U+200D are allowed.
 
 | Setting | Meaning |
 |-|-|
@@ -132,13 +131,6 @@ An event is a time (`HH:MM` or `HH:MM:SS`, up to `999:59:59`), a node, and one o
 - **Catching up.** Every 30 seconds, each node sends its clock to the next room in turn, and the two
   exchange what the other lacks. So an order spreads even if its room is gone. A node that restarts
   or comes back in range also polls every other room at once, in the order that they're listed.
-- **A limit on catching up.** Those polls are sent once, and `mend` sends none. An answer is lost if
-  the node is out of range when it lands, and brings at most 32 orders. So a bus can stay behind for
-  as long as each spell in range is shorter than a round trip, or its link is cut whenever it polls
-  the only running room. A restart begins the turns again, so if the polls sent at once are lost, a
-  bus that restarts every 30 seconds only tries one room. An answer with nothing new prompts no
-  further poll, so if two rooms send the same 32 orders, any more that only the second has wait for
-  its turn, or the node's next return.
 - **Phone calls.** The room reads out the trip's orders that it has issued or applied and the bus
   hasn't. For each order that the bus will apply, including a held one that's released, it adds those
   that the order depends on and all that it has that end it, even for other trips. Those bring more
@@ -170,12 +162,45 @@ kinds. They stay ended, even once the order that ended them is ended too.
 | `lift-detour` | detours |
 | `lift-short-turn` | short turns |
 
-src/radio.stet, src/machine.stet and src/cluster.stet are the simulation. It keeps the whole run in
-memory: a day with 8 rooms, 1,000 buses and 5,000 orders takes about 8 seconds and 800 MB. The
-orders that rooms give for one trip while out of touch are compared in pairs, so thousands of those
-cost much more. So do thousands of orders in one minute, as nearly all arrive early and prompt a
-poll. A call looks through the room's orders from the oldest that the bus lacks to the newest that
-it brings, so 50,000 calls that each pass over 50,000 unrelated orders take about 25 seconds.
+The rules that a node follows are in src/node.stet, and what only a room keeps is in src/desk.stet.
+The simulation is src/radio.stet, src/machine.stet and src/cluster.stet.
+
+## Limits
+**In a script**
+- A time after midnight is written as `24:10`. Events happen in order of time, so `00:10` comes
+  before `23:50`, wherever its line is.
+- A link is either clear, slow or cut, so `slow` on a cut link ends the cut.
+- Words are compared exactly, so `7A` and `7a` are two trips. So are two that only look alike, such
+  as a Latin `A` and a Cyrillic one.
+
+**In catching up**
+- Catching up brings 32 orders for each round trip, which can take hours on a slow link. If a bus
+  missed 33 orders, and its link is slow by 40 minutes, it gets the last after 2 hours and 40
+  minutes. The polls that it sends meanwhile only bring the same orders again.
+- A room catches up from a bus by 32 orders each time that the bus polls that room.
+- While it's catching up, a bus may follow an order that was ended long ago, until it gets the one
+  that ends it.
+- The polls at a restart or a return to range are sent once, and `mend` sends none. An answer is lost
+  if the node is out of range when it lands. So a bus can stay behind for as long as each spell in
+  range is shorter than a round trip, or its link is cut whenever it polls the only running room.
+- A restart begins the turns again, so if the polls that it sends at once are lost, a bus that
+  restarts every 30 seconds only tries one room.
+- An answer with nothing new prompts no further poll. So if two rooms send the same 32 orders, any
+  more that only the second has wait for its turn, or for the node's next return.
+- Buses don't pass orders to each other, so a bus stays as it is while no room is within reach or
+  phones it. If two rooms clash and then stay down, buses that heard different sides follow
+  different orders. The run still passes, with those buses listed as behind.
+
+**In time and memory**
+- The whole run is kept in memory. A day with 1,000 buses, from
+  `generate --rooms 8 --buses 1000 --trips 2000 --orders 5000`, has taken from 9 to 27 seconds, and
+  about 800 MB. With `--hours 24`, and `delay 1s to 40m` added to its script, it takes 40 to 70
+  seconds and about 7 GB.
+- The orders that rooms give for one trip while out of touch are compared in pairs, so thousands of
+  those cost much more. So do thousands of orders in one minute, as nearly all arrive early and
+  prompt a poll.
+- A call looks through the room's orders from the oldest that the bus lacks to the newest that it
+  brings, so 50,000 calls that each pass over 50,000 unrelated orders take about 25 seconds.
 
 ## What's proved, and what isn't
 **Proved of a node,** for any messages in any order:
