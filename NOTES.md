@@ -44,9 +44,10 @@ None.
 - An order whose room crashes while saving it is either kept, and spreads once the room restarts, or
   lost. A lost order was never issued, takes no number and doesn't fail the run. The timeline names
   it where it's lost, and the summary lists lost orders as they happened.
-- A crash also costs a node the orders that it was sent and hadn't saved. Those can be fetched again,
-  so they aren't listed or counted as lost. Only `crash-on-save` puts a count in the timeline, of the
-  orders that its save left out. Held orders are forgotten with no count, as in a plain `crash`.
+- A crash also costs a node the orders that it was sent and hadn't saved. Those can be fetched
+  again, so they aren't listed or counted as lost. Only `crash-on-save` puts a count in the
+  timeline, of the orders that its save left out. Held orders are forgotten with no count, as in a
+  plain `crash`.
 - The polls at a restart, a reboot or a return to range are counted and lost like any other. The
   polls every 30 seconds keep their times, and give up no turn to them. None are sent at the start
   of a run, or by `in-range` if the node is down or already in range.

@@ -128,15 +128,16 @@ An event is a time (`HH:MM` or `HH:MM:SS`, up to `999:59:59`), a node, and one o
 - **Crashes.** An order takes effect when it's saved, and nothing is sent before then. A restart
   replays what was saved (src/machine.stet). If a room crashes before it has saved its own new
   order, that order is lost, and has to be given again.
-- **Catching up.** Every 30 seconds, each node sends its clock to the next room in turn, and the two
-  exchange what the other lacks. So an order spreads even if its room is gone. A node that restarts
-  or comes back in range also polls every other room at once, in the order that they're listed.
+- **Catching up.** Every 30 seconds, each node polls the next room in turn by sending it its clock,
+  and the two exchange what the other lacks. So an order spreads even if its room is gone. A node
+  that restarts or comes back in range also polls every other room at once, in the order that
+  they're listed.
 - **Phone calls.** The room reads out the trip's orders that it has issued or applied and the bus
-  hasn't. For each order that the bus will apply, including a held one that's released, it adds those
-  that the order depends on and all that it has that end it, even for other trips. Those bring more
-  in the same way, and nothing else comes (src/call.stet). The bus takes them as one message, in the
-  order that the room got them, so `crash-on-save` may keep only part. A call takes no time and
-  doesn't use the radio, so it gets through any outage. If the bus is down, nothing comes of it.
+  hasn't. For each order that the bus will apply, including a held one that's released, it adds
+  those that the order depends on and all that it has that end it, even for other trips. Those bring
+  more in the same way, and nothing else comes (src/call.stet). The bus takes them as one message,
+  in the order that the room got them, so `crash-on-save` may keep only part. A call takes no time
+  and doesn't use the radio, so it gets through any outage. If the bus is down, nothing comes of it.
 - **What a trip follows.** An order stands at a node that has applied it, and nothing that ends it.
   If a cancellation stands, the trip follows that alone. Otherwise it follows both its detour and
   its short turn, where it has them. Among several of one kind, the room that's listed first wins
@@ -175,14 +176,14 @@ The simulation is src/radio.stet, src/machine.stet and src/cluster.stet.
 
 **In catching up**
 - Catching up brings 32 orders for each round trip, which can take hours on a slow link. If a bus
-  missed 33 orders, and its link is slow by 40 minutes, it gets the last after 2 hours and 40
-  minutes. The polls that it sends meanwhile only bring the same orders again.
+  missed 33 orders, and its link is slow by 40 minutes, it gets the last 2 hours and 40 minutes
+  after it's back. The polls that it sends meanwhile overlap, and bring the same orders again.
 - A room catches up from a bus by 32 orders each time that the bus polls that room.
 - While it's catching up, a bus may follow an order that was ended long ago, until it gets the one
   that ends it.
-- The polls at a restart or a return to range are sent once, and `mend` sends none. An answer is lost
-  if the node is out of range when it lands. So a bus can stay behind for as long as each spell in
-  range is shorter than a round trip, or its link is cut whenever it polls the only running room.
+- The polls at a restart or a return to range are sent once, and `mend` sends none. An answer is
+  lost if the node is out of range when it lands. So a bus can stay behind for as long as each spell
+  in range is shorter than a round trip, or its link is cut whenever it polls the only running room.
 - A restart begins the turns again, so if the polls that it sends at once are lost, a bus that
   restarts every 30 seconds only tries one room.
 - An answer with nothing new prompts no further poll. So if two rooms send the same 32 orders, any
@@ -202,92 +203,53 @@ The simulation is src/radio.stet, src/machine.stet and src/cluster.stet.
 - A call looks through the room's orders from the oldest that the bus lacks to the newest that it
   brings, so 50,000 calls that each pass over 50,000 unrelated orders take about 25 seconds.
 
-## What's proved, and what isn't
-**Proved of a node,** for any messages in any order:
-- A new order depends on all that its room had issued or applied, and on nothing else.
-- A node never applies an order before those it depends on, and never applies one twice.
-- It only applies orders that it issued, was sent or had saved. It drops none that it's sent, unless
-  it crashes, and it applies a held order as soon as it has all that the order depends on.
-- A trip follows a standing cancellation alone, or else a standing detour and short turn where it has
-  them, or else a last lift. It never follows an order once the node has applied one that ends it.
-- Two nodes that have applied the same orders follow the same ones for each trip.
-- A trip that follows a detour still follows it after a short turn is given or lifted alone, and the
-  reverse.
-- A trip stays canceled until a room that knew of the cancellation ends it, which `lift-detour` and
-  `lift-short-turn` never do.
-- A room's list of clashes has every clash among the orders that it has applied, once, and nothing
-  else. A restart finds the same list. A lift never wins one.
+## How sure each rule is
+Each rule below is known in one or two of these ways:
+- **Proved** means that the compiler has shown it for any messages, in any order, and any crashes.
+  The proofs don't rule out the program stopping with a panic, or running out of memory.
+- **Audited** means that it's checked at the end of every run, and a breach fails the run. The audit
+  uses neither the vector clocks nor the cluster's own test for stopping, and has its own table of
+  which kinds clash (src/audit.stet).
+- **Only tested** means that examples and generated runs check it. Generated runs with crashes,
+  outages and calls, and their summaries, are compared with a slow model that's written from the
+  spec, and judges catching up for itself (src/model/). Whole runs are in src/end_to_end/.
 
-**Proved of a clash's status:** it's what "Open and closed" says, for the orders that it's worked out
-from. Collecting the run's orders, and printing the status, are only tested.
-
-**Proved of the orders that no bus has:** of the orders and disks that it's given, the summary picks
-just the orders that are on none of those disks, and keeps them in turn. Giving it the run's orders
-and the buses' disks, and printing the lines, are only tested.
-
-**Proved of catching up,** between a node and one room (src/catching_up.stet):
-- A node that polls as many times as there are rooms has polled every other room, whatever it hears
-  meanwhile. A restart begins the turns again.
-- A restart polls every other room, once each and in the order that they're listed. So does a running
-  node that's told that it's back in range, and its turns stay as they were. That `in-range` tells
-  it, and only if it was out of range, is only tested.
-- A node that lacks N of the room's orders has them all after at most N round trips, one after
-  another. A round trip is a poll of that room and its replies, all of which get through. The room
-  gets the orders that it lacks from the node in the same way.
-- Other radio messages, lost polls and restarts of either node, at any moment, don't change that.
-
-It isn't proved that any poll gets through, how long catching up takes, or that a whole cluster
-catches up. On a slow link, many polls overlap and bring the same orders.
-
-**Proved of a call:**
-- A bus that stays running ends it having saved every order that the running room has for that trip.
-  The rules for a node and its disk cover phoned orders too, so none is applied early, lost in a
-  restart or applied again.
-- If the room has an order that the bus applied in the call, and one that ends it, a bus that stays
-  running has saved that too.
-- The room only reads out orders that it has, in the order that it got them, and leaves out those
-  that it's told the bus has applied. No fewer would meet the rule under "Phone calls".
-- A call takes no time, and leaves the radio as it was.
-
-The rest of a call is only tested: that a script's `phone` makes it, that the room is told all that
-the bus has applied, that nothing comes on account of an order that stays held, and what the
-timeline and totals show.
-
-**Proved of the simulation,** through any crashes and restarts (src/machine.stet, src/cluster.stet):
-- A running node has applied exactly the orders on its disk. A disk never loses an order, and never
-  has one early or twice, so a node can always be restarted from it.
-- No order is sent until its sender has saved it.
-- A running room that's given an order either saves it, or goes down with its disk unchanged and
-  says that it lost that order. Nothing else is called lost. Copying that into the timeline and the
-  summary, and counting each order once, are only tested.
-- A running room has reported every clash among its orders, and no room reports one twice.
-- A run only stops once each running node has the same orders as each running room that the radio
-  says it can reach, or after more than a day with no progress.
-
-**Where the proofs stop:**
-- They don't rule out the program stopping with a panic, or running out of memory.
-- Nodes tell orders apart by room and number. Only the audit below checks that no two orders share
-  those, and that each report of a clash reaches the timeline.
-- They take the table of what each order can end from the code, so they could miss a mistake in it.
-  Apart from the rules above that name a kind of order, that table is only tested.
-
-**Checked on every run,** by an audit that uses neither the vector clocks nor the cluster's own test
-for stopping (src/audit.stet). A breach fails the run.
-- No node applied an order early, twice, or without its room having saved it.
-- Running nodes that end with the same orders follow the same ones for each trip, both the detour
-  and the short turn.
-- Each running room reported every clash among its orders, and no node reported one twice or wrongly.
-  The audit has its own table of which kinds clash.
-- Each running node ends with the same orders as each running room that the script leaves in reach.
-
-**Only tested:**
-- The simulation passes each order in the script, each message and each 30-second tick to its node,
-  and all that a node sends to the radio. Its clock never goes back.
-- A new order is sent to everyone at once.
-- Between orders of one kind, the room that's listed first wins.
-- The radio, reading scripts, the report and the audit itself.
-
-Generated runs with crashes, outages and calls are compared with a slow model that's written from
-the spec, and judges catching up for itself (src/model.tests). So is what their summaries say of
-trips, clashes and their status, nodes that are behind, orders that no bus has, and what became of
-each order in the script.
+| Subject | Rule | How sure |
+|-|-|-|
+| **Orders** | A new order depends on all that its room had issued or applied, and on nothing else. | Proved |
+| | A node never applies an order before those it depends on, and never applies one twice. | Proved, audited |
+| | A node only applies orders that it issued, was sent or had saved. It drops none that it's sent, unless it crashes, and it applies a held order as soon as it has all that the order depends on. | Proved |
+| | No two orders share a room and a number, which is how nodes and proofs tell them apart. No node applies an order that its room hasn't saved. | Audited |
+| | A new order is sent to everyone at once. | Only tested |
+| **Trips** | A trip follows a standing cancellation alone, or else a standing detour and short turn where it has them, or else a last lift. It never follows an order once the node has applied one that ends it. | Proved |
+| | Two nodes that have applied the same orders follow the same ones for each trip. | Proved, audited |
+| | A trip that follows a detour still follows it after a short turn is given or lifted alone, and the reverse. | Proved |
+| | A trip stays canceled until a room that knew of the cancellation ends it, which `lift-detour` and `lift-short-turn` never do. | Proved |
+| | Otherwise, each order ends the kinds that the table under "How it works" gives. The proofs take that table from the code, so they could miss a mistake in it. | Only tested |
+| | Between orders of one kind, the room that's listed first wins. | Only tested |
+| **Clashes** | A running room has reported every clash among the orders that it has applied. No room reports one twice, even after a restart, or reports anything else as one. | Proved, audited |
+| | Each report of a clash reaches the timeline. | Audited |
+| | A lift never wins a clash. | Proved |
+| | A cancellation wins any clash that it's in. | Only tested |
+| | A clash's status is what "Open and closed" says, for the orders that it's worked out from. | Proved |
+| **Crashes** | A running node has applied exactly the orders on its disk. A disk never loses an order, and never has one early or twice, so a node can always be restarted from it. | Proved |
+| | No order is sent until its sender has saved it. | Proved |
+| | A running room that's given an order either saves it, or goes down with its disk unchanged and says that it lost that order. Nothing else is called lost. | Proved |
+| **Catching up** | A node that polls as many times as there are rooms, with no restart between, has polled every other room, whatever it hears meanwhile. | Proved |
+| | A restart polls every other room, once each and in the order that they're listed. So does a running node that's told that it's back in range, and its turns stay as they were. | Proved |
+| | `in-range` tells a node that it's back, and only if it was out of range. | Only tested |
+| | A node that lacks N of a room's orders has them all after at most N round trips, one after another. A round trip is a poll of that room and its replies, all of which get through. The room gets the node's orders in the same way. Other messages, lost polls and restarts of either node don't change that (src/catching_up.stet). | Proved |
+| | A run only stops once each running node has the same orders as each running room that the radio says it can reach, or after more than a day with no progress. | Proved |
+| | The whole cluster catches up, so each running node ends with the same orders as each running room that the script leaves in reach. | Audited |
+| | With the default radio and a clear link, enough polls get through that a bus catches up within minutes of its return. | Only tested |
+| **Calls** | A bus that stays running ends a call having saved every order that the running room has for that trip. The rules for orders and crashes cover phoned orders too. | Proved |
+| | If the room has an order that the bus applied in the call, and one that ends it, a bus that stays running has saved that too. | Proved |
+| | The room only reads out orders that it has, in the order that it got them, and leaves out those that it's told the bus has applied. No fewer would meet the rule under "Phone calls". | Proved |
+| | A call takes no time, and leaves the radio as it was. | Proved |
+| | A script's `phone` makes the call, the room is told all that the bus has applied, and nothing comes on account of an order that stays held. | Only tested |
+| **The summary** | Of the orders and disks that it's given, `No bus has` picks just the orders that are on none of those disks, and keeps them in turn. | Proved |
+| | `No bus has` and the status of clashes are given all the run's orders, and `No bus has` is given the buses' disks. | Only tested |
+| | Each order in the script is counted once, as issued, skipped or lost, and each lost one is named. | Only tested |
+| | The timeline and the summary print what happened. | Only tested |
+| **The simulation** | It passes each event in the script, each message and each 30-second tick to its node, and all that a node sends to the radio. Its clock never goes back. | Only tested |
+| | Scripts are read as "Scripts" says, the radio does as they ask, and the audit finds each kind of breach. | Only tested |
